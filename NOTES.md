@@ -1,0 +1,20 @@
+# Notes
+
+## Open questions
+- **Which way is up?** A panel knows only its connectors, so the picture's top is the anchor's own
+  top. An anchor that's hung sideways turns the whole picture. Should the crew be able to correct that?
+- **Who is the anchor?** The spec doesn't say. Here the crew chooses it, since an elected one could
+  turn the picture whenever a panel was replaced.
+- **May a panel remember anything through a reboot?** Here it keeps its serial number and the name of
+  the latest survey that it heard of. Without that, a rebooted anchor could use a name twice.
+
+## Rules that must always hold
+1. On a correctly cabled wall that has settled, every panel knows where it really hangs and which way
+   it's turned, as seen from the anchor.
+2. On such a wall every pixel has exactly one position in the picture, and no two share one, however
+   the panels are turned.
+3. A panel never combines coordinates from one survey with an outline from another.
+4. If a loop of cables disagrees, or two panels land on one place, I'm told. A correctly cabled wall is
+   never accused.
+5. After any swaps, reboots and lost messages, the wall settles again once messages get through, and
+   stays settled until something else changes.
