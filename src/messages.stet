@@ -1,0 +1,42 @@
+// What panels say to each other.
+import ./geometry { Bounds, Connector, Pose }
+
+pub type Serial = Size
+
+// One end of a cable.
+pub data End { panel: Serial, connector: Connector }
+
+// Names one attempt to map the wall. A greater survey replaces a lesser one. The anchor's serial
+// number keeps two surveys apart if an old anchor and a new one pick the same number.
+pub data Survey { number: Int, anchor: Serial }
+
+pub Survey is Ordered
+
+// A panel's coordinates, and the survey that gave them.
+pub data Fix { survey: Survey, pose: Pose }
+
+// The wall's outline, and the survey that gathered it.
+pub data Outline { survey: Survey, bounds: Bounds }
+
+// What a panel heard on its connector `near`: who's at the far end, and where that panel thinks it
+// is.
+pub data Contact { near: Connector, far: End, pose: Pose }
+
+// One panel's part in a survey. Its coordinates came through `upstream`, unless it's the anchor.
+pub data Entry { panel: Serial, pose: Pose, upstream: Contact?, contacts: List<Contact> }
+
+// The entries of a panel and of all that got their coordinates through it, with bounds around them.
+pub data Findings { bounds: Bounds, entries: List<Frozen<Entry>> }
+
+// A message describes its sender's state, so it does no harm when it's repeated.
+pub type Message =
+  | placed(from: End, Fix)                      // offers coordinates
+  | gathered(from: End, Fix, Frozen<Findings>)  // reports upstream
+  | finished(Outline)                           // passes the anchor's outline on
+
+pub fn Message.survey(self) -> Survey {
+  match self {
+    :placed(_, fix) | :gathered(_, fix, _) => fix.survey
+    :finished(outline) => outline.survey
+  }
+}

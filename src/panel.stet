@@ -1,0 +1,179 @@
+// The rules that each panel follows. A survey crosses the wall three times:
+//
+// 1. Coordinates spread from the anchor. A panel takes its own from the first neighbor to offer
+//    some, which becomes its upstream.
+// 2. Findings flow back. A panel reports upstream once it has heard from every neighbor.
+// 3. The anchor's findings cover the whole wall, and it sends their outline out again.
+import ./geometry { Bounds, Connector, Pose, origin }
+import ./messages { Contact, End, Entry, Findings, Fix, Message, Outline, Serial, Survey }
+import ./pixels { Pixel, Resolution }
+
+// Any message may be lost, so a panel repeats itself after this many ticks.
+const repeat_interval = 4
+
+// All that a panel needs to show its part of the picture.
+pub type View { pub readonly fix: Fix, pub readonly outline: Outline }
+  // A panel never combines coordinates and an outline from different surveys.
+  claim @fix.survey == @outline.survey
+
+pub fn View.position(self, pixel: Pixel, resolution: Resolution) -> Pixel {
+  pixels.position(pixel, @fix.pose, @outline.bounds, resolution)
+}
+
+// What a neighbor has said in this survey. Only a downstream one has findings.
+type Heard { contact: Contact, findings: Frozen<Findings>? }
+
+// A panel's progress in one survey.
+type Work {
+  fix: Fix,
+  upstream: Contact?,
+  heard: [Heard?; 4] = [none, none, none, none],
+  findings: Frozen<Findings>? = none,
+}
+
+pub type Panel {
+  serial: Serial,
+  links: [Connector?; 4] = [none; 4],  // the neighbor's connector that each of its own meets
+  is_anchor: Bool,
+  // the greatest that it has heard of
+  pub readonly survey: Survey = Survey { number: 0, anchor: 0 },
+  work: Work? = none,
+  // stays until a later survey finishes, so the wall doesn't blink
+  pub readonly view: View? = none,
+  ticks_to_speak: Size = 0,
+}
+  claim if @work is some(work) { work.fix.survey == @survey }
+
+pub fn Panel.new(serial: Serial, is_anchor: Bool = false) -> Panel { Panel { serial, is_anchor } }
+
+// How far a panel has come in the greatest survey that it has heard of.
+pub type Phase = lost | surveying | lit
+
+pub fn Panel.phase(self) -> Phase {
+  if @work is none { :lost } else if @view?.fix.survey == @survey { :lit } else { :surveying }
+}
+
+// Returns what the panel has gathered. The anchor's findings cover the whole wall.
+pub fn Panel.findings(self) -> Frozen<Findings>? { (try @work).findings }
+
+// Whether `message`, arriving on `near`, is an offer that leads to exactly these coordinates.
+spec fn offers(message: Message, near: Connector, link: Connector?, fix: Fix) -> Bool {
+  message is :placed(_, theirs)
+    and link is some(far)
+    and fix.survey == theirs.survey
+    and geometry.touch(theirs.pose, far, fix.pose, near)
+}
+
+pub fn Panel.receive(edit self, near: Connector, message: Message) {
+  // New coordinates come from an offer in the survey that they name, and only once in a survey.
+  claim if @work is some(work) and (old @work)?.fix != work.fix {
+    offers(message, near, @links[Int(near)], work.fix) and work.fix.survey > old @survey
+  }
+
+  // A new view has the coordinates that the panel held and the outline that it was sent, so neither
+  // can be relabeled to satisfy View's claim.
+  claim if @view != old @view {
+    @view is some(view) and (old @work)?.fix == view.fix and message == :finished(view.outline)
+  }
+
+  claim @survey >= old @survey
+
+  far = @links[Int(near)] else return
+  survey = message.survey()
+  if survey < @survey { return }
+  if survey > @survey {
+    @work = none
+    @survey = survey
+    if message is :placed(from, fix) and not @is_anchor {
+      @join(fix.pose.across(far, near), Contact { near, far: from, pose: fix.pose })
+    }
+  }
+
+  match message {
+    :placed(from, fix) => @hear(Contact { near, far: from, pose: fix.pose }, none)
+    :gathered(from, fix, findings) => @hear(Contact { near, far: from, pose: fix.pose }, findings)
+    :finished(outline) => @light(outline)
+  }
+}
+
+// Lets one tick pass. Returns the messages to send, each with the connector that it leaves by.
+pub fn Panel.tick(edit self) -> List<(Connector, Message)> {
+  if @is_anchor and @work is none { @start_survey() }
+  @gather()
+  if @ticks_to_speak > 0 {
+    @ticks_to_speak -= 1
+    return []
+  }
+
+  @ticks_to_speak = repeat_interval - 1
+  Connector.all.filter_map(near => (near, try @message_for(near)))
+}
+
+fn Panel.message_for(self, near: Connector) -> Message? {
+  // All that a panel says carries the name of the survey that it came from.
+  claim if result is some(message) { message.survey() == @survey }
+  claim if result is some(:placed(_, fix) | :gathered(_, fix, _)) { @work?.fix == fix }
+  claim if result is some(:finished(outline)) { @view?.outline == outline }
+
+  if @links[Int(near)] is none { return none }
+  work = try @work
+  if @view is some(view) and view.fix.survey == @survey { return :finished(view.outline) }
+
+  from = End { panel: @serial, connector: near }
+  if work.upstream?.near != near { return :placed(from, work.fix) }
+
+  // Staying silent until then is what makes the upstream panel wait for these findings.
+  :gathered(from, work.fix, try work.findings)
+}
+
+fn Panel.start_survey(edit self) {
+  @work = none
+  @survey = Survey { number: @survey.number + 1, anchor: @serial }
+  @join(origin, none)
+}
+
+fn Panel.join(edit self, pose: Pose, upstream: Contact?) {
+  @work = Work { fix: Fix { survey: @survey, pose }, upstream }
+  @ticks_to_speak = 0
+}
+
+fn Panel.hear(edit self, contact: Contact, take findings: Frozen<Findings>?) {
+  if edit @work is some(work) { work.heard[Int(contact.near)] = Heard { contact, findings } }
+}
+
+// Sums up the panel's findings, once it has heard from every neighbor.
+fn Panel.gather(edit self) {
+  edit work = @work else return
+  if work.findings is not none { return }
+  for index, link in @links {
+    if link is not none and work.heard[index] is none { return }
+  }
+
+  findings = work.sum_up(@serial)
+  outline = Outline { survey: @survey, bounds: findings.bounds }
+  work.findings = Frozen.of(findings)
+  @ticks_to_speak = 0
+  if @is_anchor { @light(outline) }
+}
+
+fn Work.sum_up(self, panel: Serial) -> Findings {
+  contacts = @heard.filter_map(heard => heard?.contact)
+  entry = Entry { panel, pose: @fix.pose, upstream: @upstream, contacts }
+  var findings = Findings { bounds: Bounds.around(@fix.pose.cell), entries: [Frozen.of(entry)] }
+  for heard in @heard {
+    some(Heard { findings: some(downstream), .. }) = heard else continue
+    findings.bounds = findings.bounds.union(downstream.bounds)
+    findings.entries.extend(downstream.entries)
+  }
+
+  findings
+}
+
+fn Panel.light(edit self, outline: Outline) {
+  proved require outline.survey == @survey
+
+  if @work is some(work) and @phase() == :surveying {
+    @view = View { fix: work.fix, outline }
+    @ticks_to_speak = 0
+  }
+}
