@@ -56,6 +56,9 @@ pub fn Panel.phase(self) -> Phase {
 // Returns what the panel has gathered. The anchor's findings cover the whole wall.
 pub fn Panel.findings(self) -> Frozen<Findings>? { (try @work).findings }
 
+// Tells the panel which of a neighbor's connectors `near` now meets.
+pub fn Panel.sense(edit self, near: Connector, far: Connector?) { @links[Int(near)] = far }
+
 // Whether `message`, arriving on `near`, is an offer that leads to exactly these coordinates.
 spec fn offers(message: Message, near: Connector, link: Connector?, fix: Fix) -> Bool {
   message is :placed(_, theirs)

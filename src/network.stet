@@ -1,0 +1,97 @@
+// Simulates the cables, which lose, delay and reorder messages. It doesn't know where panels hang.
+import random
+import ./messages { End, Message, Serial }
+import ./panel { Panel }
+
+pub type Percent = Int where 0 <= it <= 100
+pub type Delay = Int where 1 <= it <= 1_000_000_000  // small enough to add to the time
+
+// A message is lost `loss` percent of the time, and otherwise takes from 1 to `max_delay` ticks.
+pub data Conditions { seed: Int, loss: Percent, max_delay: Delay }
+
+type Packet { to: End, message: Message }
+
+pub type Network {
+  pub readonly panels: List<Panel> = [],  // by serial number
+  pub readonly anchor: Serial? = none,
+  pub readonly cables: Map<End, End> = Map(),  // holds each cable from both of its ends
+  in_flight: Map<Int, List<Packet>> = Map(),   // by the tick at which they arrive
+  pub loss: Percent,
+  max_delay: Delay,
+  rng: random.Rng,
+  pub readonly now: Int = 0,
+  pub readonly sent: Int = 0,
+  pub readonly lost: Int = 0,
+}
+
+pub fn Network.new(conditions: Conditions) -> Network {
+  Network {
+    loss: conditions.loss,
+    max_delay: conditions.max_delay,
+    rng: random.new(conditions.seed),
+  }
+}
+
+// The first panel is the anchor.
+pub fn Network.add_panel(edit self) -> Serial {
+  serial = @panels.size
+  @panels.push(Panel(serial, is_anchor: serial == 0))
+  if serial == 0 { @anchor = serial }
+  serial
+}
+
+pub fn Network.plug(edit self, a: End, b: End) {
+  require a != b
+
+  for (near, far) in [(a, b), (b, a)] {
+    @cables[near] = far
+    @panels[near.panel].sense(near.connector, far.connector)
+  }
+}
+
+pub fn Network.tick(edit self) {
+  @now += 1
+  if @in_flight.swap_remove(@now) is some(arrivals) {
+    for packet in arrivals {
+      @panels[packet.to.panel].receive(packet.to.connector, packet.message)
+    }
+  }
+
+  for panel in 0..@panels.size {
+    outgoing = @panels[panel].tick()
+    for (connector, message) in take outgoing { @send(End { panel, connector }, message) }
+  }
+}
+
+fn Network.send(edit self, from: End, take message: Message) {
+  @sent += 1
+  if @rng.below(100) < @loss {
+    @lost += 1
+    return
+  }
+
+  arrival = @now + 1 + @rng.below(@max_delay)
+  @in_flight.get_or_insert(arrival, []).push(Packet { to: @cables[from], message })
+}
+
+// Whether no survey is due or under way, and no panel has news for a neighbor. This takes a view of
+// the whole wall, which no panel has.
+pub fn Network.is_settled(self) -> Bool {
+  if @anchor is some(anchor) and @panels[anchor].phase() != :lit { return false }
+
+  @cables.all((near, far) => {
+    here = @panels[near.panel]
+    there = @panels[far.panel]
+    here.phase() != :surveying and here.phase() == there.phase() and here.survey == there.survey
+  })
+}
+
+// Runs until the wall has settled. Returns false if it hasn't after `max_ticks`.
+pub fn Network.settle(edit self, max_ticks: Int) -> Bool {
+  for _ in 0..max_ticks {
+    if @is_settled() { return true }
+    @tick()
+  }
+
+  @is_settled()
+}
