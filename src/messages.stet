@@ -30,13 +30,15 @@ pub data Findings { bounds: Bounds, entries: List<Frozen<Entry>> }
 
 // A message describes its sender's state, so it does no harm when it's repeated.
 pub type Message =
-  | placed(from: End, Fix)                      // offers coordinates
+  | placed(from: End, Fix)  // offers coordinates
   | gathered(from: End, Fix, Frozen<Findings>)  // reports upstream
-  | finished(Outline)                           // passes the anchor's outline on
+  | finished(Outline)  // passes the anchor's outline on
+  | void(Survey)  // says that the wall needs a greater survey than this
 
 pub fn Message.survey(self) -> Survey {
   match self {
     :placed(_, fix) | :gathered(_, fix, _) => fix.survey
     :finished(outline) => outline.survey
+    :void(survey) => survey
   }
 }

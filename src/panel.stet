@@ -4,12 +4,19 @@
 //    some, which becomes its upstream.
 // 2. Findings flow back. A panel reports upstream once it has heard from every neighbor.
 // 3. The anchor's findings cover the whole wall, and it sends their outline out again.
+//
+// A panel that reboots, or senses a change at a connector, leaves its survey and declares it void.
+// That spreads to the anchor, which starts a greater one.
 import ./geometry { Bounds, Connector, Pose, origin }
 import ./messages { Contact, End, Entry, Findings, Fix, Message, Outline, Serial, Survey }
 import ./pixels { Pixel, Resolution }
 
 // Any message may be lost, so a panel repeats itself after this many ticks.
 const repeat_interval = 4
+
+// The anchor starts again if a survey takes this many ticks. It doubles the limit each time, so
+// that a large or slow wall gets to finish.
+const first_patience = 256
 
 // All that a panel needs to show its part of the picture.
 pub type View { pub readonly fix: Fix, pub readonly outline: Outline }
@@ -29,20 +36,32 @@ type Work {
   upstream: Contact?,
   heard: [Heard?; 4] = [none, none, none, none],
   findings: Frozen<Findings>? = none,
+  age: Int = 0,  // in ticks, which only the anchor counts
 }
 
 pub type Panel {
   serial: Serial,
-  links: [Connector?; 4] = [none; 4],  // the neighbor's connector that each of its own meets
+
+  // The neighbor's connector that each of its own meets.
+  links: [Connector?; 4] = [none; 4],
   is_anchor: Bool,
-  // the greatest that it has heard of
+
+  // The greatest survey that it has heard of.
   pub readonly survey: Survey = Survey { number: 0, anchor: 0 },
   work: Work? = none,
-  // stays until a later survey finishes, so the wall doesn't blink
+
+  // This stays until a later survey finishes, so that the wall doesn't blink.
   pub readonly view: View? = none,
   ticks_to_speak: Size = 0,
+  patience: Int = first_patience,
 }
   claim if @work is some(work) { work.fix.survey == @survey }
+
+  // A panel never goes back to an earlier survey, and gets coordinates at most once in each.
+  claim every method { @survey >= old @survey }
+  claim every method {
+    @survey > old @survey or @work is none or @work?.fix == (old @work)?.fix
+  }
 
 pub fn Panel.new(serial: Serial, is_anchor: Bool = false) -> Panel { Panel { serial, is_anchor } }
 
@@ -57,7 +76,25 @@ pub fn Panel.phase(self) -> Phase {
 pub fn Panel.findings(self) -> Frozen<Findings>? { (try @work).findings }
 
 // Tells the panel which of a neighbor's connectors `near` now meets.
-pub fn Panel.sense(edit self, near: Connector, far: Connector?) { @links[Int(near)] = far }
+pub fn Panel.sense(edit self, near: Connector, far: Connector?) {
+  claim @phase() == :lost
+
+  @links[Int(near)] = far
+  @leave_survey()
+}
+
+pub fn Panel.set_anchor(edit self, is_anchor: Bool) {
+  @is_anchor = is_anchor
+  @leave_survey()
+}
+
+// The survey's name is all that a panel keeps in flash. Without it, a panel that was moved could
+// rejoin an old survey in its new place, and an anchor could use a name twice.
+pub fn Panel.reboot(edit self) {
+  claim @phase() == :lost and @view is none
+
+  self = Panel { serial: @serial, links: @links, is_anchor: @is_anchor, survey: @survey }
+}
 
 // Whether `message`, arriving on `near`, is an offer that leads to exactly these coordinates.
 spec fn offers(message: Message, near: Connector, link: Connector?, fix: Fix) -> Bool {
@@ -68,9 +105,9 @@ spec fn offers(message: Message, near: Connector, link: Connector?, fix: Fix) ->
 }
 
 pub fn Panel.receive(edit self, near: Connector, message: Message) {
-  // New coordinates come from an offer in the survey that they name, and only once in a survey.
+  // New coordinates come from an offer in the survey that they name.
   claim if @work is some(work) and (old @work)?.fix != work.fix {
-    offers(message, near, @links[Int(near)], work.fix) and work.fix.survey > old @survey
+    offers(message, near, @links[Int(near)], work.fix)
   }
 
   // A new view has the coordinates that the panel held and the outline that it was sent, so neither
@@ -79,16 +116,16 @@ pub fn Panel.receive(edit self, near: Connector, message: Message) {
     @view is some(view) and (old @work)?.fix == view.fix and message == :finished(view.outline)
   }
 
-  claim @survey >= old @survey
-
   far = @links[Int(near)] else return
   survey = message.survey()
   if survey < @survey { return }
   if survey > @survey {
-    @work = none
-    @survey = survey
     if message is :placed(from, fix) and not @is_anchor {
-      @join(fix.pose.across(far, near), Contact { near, far: from, pose: fix.pose })
+      @join(survey, fix.pose.across(far, near), Contact { near, far: from, pose: fix.pose })
+    } else {
+      // It can't take part in that survey, so it asks for a greater one.
+      @leave_survey()
+      @survey = survey
     }
   }
 
@@ -96,12 +133,13 @@ pub fn Panel.receive(edit self, near: Connector, message: Message) {
     :placed(from, fix) => @hear(Contact { near, far: from, pose: fix.pose }, none)
     :gathered(from, fix, findings) => @hear(Contact { near, far: from, pose: fix.pose }, findings)
     :finished(outline) => @light(outline)
+    :void(_) => if @work is not none { @leave_survey() }
   }
 }
 
 // Lets one tick pass. Returns the messages to send, each with the connector that it leaves by.
 pub fn Panel.tick(edit self) -> List<(Connector, Message)> {
-  if @is_anchor and @work is none { @start_survey() }
+  if @is_anchor { @lead() }
   @gather()
   if @ticks_to_speak > 0 {
     @ticks_to_speak -= 1
@@ -119,7 +157,7 @@ fn Panel.message_for(self, near: Connector) -> Message? {
   claim if result is some(:finished(outline)) { @view?.outline == outline }
 
   if @links[Int(near)] is none { return none }
-  work = try @work
+  work = @work else return :void(@survey)
   if @view is some(view) and view.fix.survey == @survey { return :finished(view.outline) }
 
   from = End { panel: @serial, connector: near }
@@ -129,14 +167,28 @@ fn Panel.message_for(self, near: Connector) -> Message? {
   :gathered(from, work.fix, try work.findings)
 }
 
-fn Panel.start_survey(edit self) {
-  @work = none
-  @survey = Survey { number: @survey.number + 1, anchor: @serial }
-  @join(origin, none)
+// Starts a survey if the last one is void, or has stalled.
+fn Panel.lead(edit self) {
+  if @phase() == :lit { return }
+  if edit @work is some(work) {
+    work.age += 1
+    if work.age < @patience { return }
+    @patience *= 2
+  }
+
+  @join(Survey { number: @survey.number + 1, anchor: @serial }, origin, none)
 }
 
-fn Panel.join(edit self, pose: Pose, upstream: Contact?) {
-  @work = Work { fix: Fix { survey: @survey, pose }, upstream }
+fn Panel.leave_survey(edit self) {
+  @work = none
+  @ticks_to_speak = 0
+}
+
+fn Panel.join(edit self, survey: Survey, pose: Pose, upstream: Contact?) {
+  proved require survey > @survey
+
+  @survey = survey
+  @work = Work { fix: Fix { survey, pose }, upstream }
   @ticks_to_speak = 0
 }
 

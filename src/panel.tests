@@ -61,3 +61,44 @@ test "an outline from a survey that the panel missed isn't used" {
   panel.receive(:right, :finished(outline(2, 8)))
   expect panel.view is none and panel.phase() == :lost
 }
+
+test "a panel that rebooted or was recabled can't rejoin its survey, and declares it void" {
+  var panel = middle_panel()
+  panel.receive(:left, offer_from_left(1, 0))
+  if each(true, false) { panel.reboot() } else { panel.sense(:left, :right) }
+  panel.receive(:left, offer_from_left(1, 4))
+  panel.receive(:left, :finished(outline(1, 2)))
+  expect panel.view is none
+  expect panel.tick() == [(:right, :void(survey(1))), (:left, :void(survey(1)))]
+}
+
+test "a late call for a new survey doesn't spoil the one that answered it" {
+  var panel = middle_panel()
+  panel.receive(:left, offer_from_left(2, 0))
+  panel.receive(:right, :void(survey(1)))
+  expect panel.phase() == :surveying
+}
+
+test "an anchor outbids its own survey from before a reboot, and another anchor's" {
+  var panel = middle_panel()
+  panel.set_anchor(true)
+  _ = panel.tick()
+  panel.reboot()
+  _ = panel.tick()
+  expect panel.survey == Survey { number: 2, anchor: 1 }
+
+  panel.receive(:left, offer_from_left(7, 0))
+  _ = panel.tick()
+  expect panel.work?.fix == Fix { survey: Survey { number: 8, anchor: 1 }, pose: origin }
+}
+
+test "an anchor repeats a stalled survey, and waits twice as long each time" {
+  var panel = middle_panel(), starts = List<Int>()
+  panel.set_anchor(true)
+  for tick in 0..2000 {
+    _ = panel.tick()
+    if panel.survey.number > starts.size { starts.push(tick) }
+  }
+
+  expect starts == [0, 256, 768, 1792]
+}
