@@ -1,11 +1,11 @@
 // Random walls, and a plain model of what their panels should discover. The model works from where
 // the panels really hang, with arithmetic of its own.
 import random
-import ./geometry { Bounds, Cell, Heading, Pose }
+import ./geometry { Bounds, Cell, Connector, Heading, Pose }
 import ./messages { Serial }
 import ./network { Conditions }
 import ./pixels { Pixel }
-import ./wall { Wall }
+import ./wall { Action, Socket, Wall }
 
 pub const enough_ticks = 20_000
 pub const perfect = Conditions { seed: 1, loss: 0, max_delay: 1 }
@@ -21,10 +21,38 @@ pub fn random_wall(edit rng: random.Rng, count: Size) -> Wall {
   var places = List.filled_by(12, place => place)
   rng.shuffle(edit places)
   for place in places[..count] {
-    wall.hang("P{place}", pose(place % 4, place / 4, pick(edit rng, Heading.all)))
+    wall.apply(:hang("P{place}", pose(place % 4, place / 4, pick(edit rng, Heading.all))))
   }
 
   wall
+}
+
+fn random_socket(edit rng: random.Rng) -> Socket {
+  Socket { panel: "P{rng.below(12)}", connector: pick(edit rng, Connector.all) }
+}
+
+pub fn random_cable(edit rng: random.Rng) -> Action {
+  :cable(random_socket(edit rng), random_socket(edit rng))
+}
+
+// Returns any action that can't miscable a wall. P12 and P13 are spares.
+pub fn random_change(edit rng: random.Rng) -> Action {
+  name = "P{rng.below(14)}"
+  top = pick(edit rng, Heading.all)
+  match rng.below(7) {
+    0 => :hang(name, pose(rng.below(4), rng.below(3), top))
+    1 => :remove(name)
+    2 => :swap(name, "P{rng.below(14)}")
+    3 => :turn(name, top)
+    4 => :reboot(name)
+    5 => :anchor(name)
+    else => :unplug(random_socket(edit rng))
+  }
+}
+
+// A random action often names a panel or a cable that isn't there, and is then skipped.
+pub fn try_action(edit wall: Wall, action: Action) {
+  wall.apply(action) catch _ {}
 }
 
 // Returns the panels that cables join to the anchor.

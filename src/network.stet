@@ -32,7 +32,7 @@ pub fn Network.new(conditions: Conditions) -> Network {
   }
 }
 
-// The first panel is the anchor.
+// The first panel is the anchor, until another is chosen.
 pub fn Network.add_panel(edit self) -> Serial {
   serial = @panels.size
   @panels.push(Panel(serial, is_anchor: serial == 0))
@@ -40,12 +40,37 @@ pub fn Network.add_panel(edit self) -> Serial {
   serial
 }
 
+pub fn Network.set_anchor(edit self, anchor: Serial?) {
+  if @anchor is some(former) { @panels[former].set_anchor(false) }
+  if anchor is some(chosen) { @panels[chosen].set_anchor(true) }
+  @anchor = anchor
+}
+
+// The neighbors sense nothing, and messages to and from the panel are still delivered.
+pub fn Network.reboot(edit self, panel: Serial) { @panels[panel].reboot() }
+
+// Joins two connectors, in place of any cables that they had.
 pub fn Network.plug(edit self, a: End, b: End) {
   require a != b
 
+  @unplug(a)
+  @unplug(b)
   for (near, far) in [(a, b), (b, a)] {
     @cables[near] = far
     @panels[near.panel].sense(near.connector, far.connector)
+  }
+}
+
+// Removes a connector's cable, if it has one, along with the messages that are on it.
+pub fn Network.unplug(edit self, near: End) {
+  far = @cables.get(near) else return
+  for end in [near, far] {
+    @cables.swap_remove(end)
+    @panels[end.panel].sense(end.connector, none)
+  }
+
+  for _, edit packets in @in_flight {
+    packets.retain(packet => packet.to != near and packet.to != far)
   }
 }
 

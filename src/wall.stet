@@ -1,6 +1,6 @@
 // The wall as the crew sees it: named panels that hang in real places. The panels are told nothing
 // of this, apart from which connectors meet.
-import ./geometry { Cell, Connector, Pose }
+import ./geometry { Cell, Connector, Heading, Pose }
 import ./messages { End, Serial }
 import ./network { Conditions, Network }
 
@@ -11,14 +11,39 @@ pub type Wall {
   occupants: Map<Cell, Serial> = Map(),
 }
 
-// Something that the crew can't do.
-pub type Refusal = already_hanging(Text) | place_taken(by: Text)
+// A connector on a named panel.
+pub data Socket { panel: Text, connector: Connector }
+
+// What the crew can do. A panel loses power and all its cables when it's moved or turned, and is
+// cabled correctly to each panel that it touches when it's hung.
+pub type Action =
+  | hang(Text, Pose)
+  | remove(Text)
+  | swap(Text, Text)
+  | turn(Text, top: Heading)
+  | reboot(Text)
+  | anchor(Text)
+  | cable(Socket, Socket)
+  | unplug(Socket)
+
+// Why an action can't be done.
+pub type Refusal =
+  | already_hanging(Text)
+  | not_hanging(Text)
+  | place_taken(by: Text)
+  | same_panel
+  | same_connector
+  | no_cable(Socket)
 
 pub Refusal is Shown {
   fn text(self) -> Text {
     match self {
       :already_hanging(name) => "{name} is already on the wall"
       :place_taken(name) => "{name} already hangs in that place"
+      :not_hanging(name) => "{name} isn't on the wall"
+      :same_panel => "a swap needs two different panels"
+      :same_connector => "a cable needs two different connectors"
+      :no_cable(socket) => "{socket.panel}.{socket.connector.name} has no cable"
     }
   }
 }
@@ -27,13 +52,70 @@ pub fn Wall.new(conditions: Conditions) -> Wall { Wall { network: Network(condit
 
 pub fn Wall.name_of(self, panel: Serial) -> Str { @names.key_at(panel) }
 
-// Hangs a panel, and cables it correctly to each one that it touches.
-pub fn Wall.hang(edit self, name: Str, pose: Pose) {
-  if @names.has(name) { fail Refusal.already_hanging(name) }
+pub fn Wall.apply(edit self, action: Action) {
+  match action {
+    :hang(name, pose) => @hang(name, pose)
+    :remove(name) => @remove(@find(name))
+    :swap(first, second) => @swap(@find(first), @find(second))
+    :turn(name, top) => @turn(@find(name), top)
+    :reboot(name) => @network.reboot(@find(name))
+    :anchor(name) => @network.set_anchor(@find(name))
+    :cable(first, second) => {
+      if first == second { fail Refusal.same_connector }
+      @network.plug(@end_of(first), @end_of(second))
+    }
+    :unplug(socket) => {
+      end = @end_of(socket)
+      if not @network.cables.has(end) { fail Refusal.no_cable(socket) }
+      @network.unplug(end)
+    }
+  }
+}
+
+fn Wall.find(self, name: Str) -> Serial {
+  if @names.get(name) is some(panel) and @poses.has(panel) { return panel }
+  fail Refusal.not_hanging(name)
+}
+
+fn Wall.end_of(self, socket: Socket) -> End {
+  End { panel: @find(socket.panel), connector: socket.connector }
+}
+
+fn Wall.hang(edit self, name: Str, pose: Pose) {
+  if @names.get(name) is some(panel) and @poses.has(panel) { fail Refusal.already_hanging(name) }
   if @occupants.get(pose.cell) is some(other) { fail Refusal.place_taken(@name_of(other)) }
 
-  @names[name] = @network.add_panel()
+  if not @names.has(name) { @names[name] = @network.add_panel() }
   @put_up(@names[name], pose)
+}
+
+fn Wall.remove(edit self, panel: Serial) {
+  _ = @take_down(panel)
+  if @network.anchor == panel { @network.set_anchor(none) }
+}
+
+// Each panel stays the same way up.
+fn Wall.swap(edit self, first: Serial, second: Serial) {
+  if first == second { fail Refusal.same_panel }
+
+  first_pose = @take_down(first)
+  second_pose = @take_down(second)
+  @put_up(first, Pose { ..first_pose, cell: second_pose.cell })
+  @put_up(second, Pose { ..second_pose, cell: first_pose.cell })
+}
+
+fn Wall.turn(edit self, panel: Serial, top: Heading) {
+  pose = @take_down(panel)
+  @put_up(panel, Pose { ..pose, top })
+}
+
+// Returns where the panel hung.
+fn Wall.take_down(edit self, panel: Serial) -> Pose {
+  pose = @poses.swap_remove(panel) else panic("only a hanging panel is taken down")
+  @occupants.swap_remove(pose.cell)
+  for connector in Connector.all { @network.unplug(End { panel, connector }) }
+  @network.reboot(panel)
+  pose
 }
 
 fn Wall.put_up(edit self, panel: Serial, pose: Pose) {

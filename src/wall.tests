@@ -1,5 +1,9 @@
 import random
-import ./model { enough_ticks, expect_true_map, perfect, pose, random_wall }
+import ./messages { Findings, Survey }
+import ./model {
+  enough_ticks, expect_true_map, perfect, pose, random_cable, random_change, random_wall,
+  try_action,
+}
 
 test "panels map a wall of any shape, however they're turned" (seed: Int) {
   var rng = random.new(seed)
@@ -20,9 +24,95 @@ test "a wall doesn't settle until messages get through" {
   expect_true_map(wall)
 }
 
-test "a panel hangs in one place, and a place holds one panel" {
+test "an action that can't be done is refused" {
   var wall = Wall(perfect)
-  wall.hang("A", pose(0, 0, :up))
-  expect wall.hang("A", pose(1, 0, :up)) fails :already_hanging("A")
-  expect wall.hang("B", pose(0, 0, :up)) fails :place_taken("A")
+  wall.apply(:hang("A", pose(0, 0, :up)))
+  socket = Socket { panel: "A", connector: :top }
+  expect wall.apply(:hang("A", pose(1, 0, :up))) fails :already_hanging("A")
+  expect wall.apply(:hang("B", pose(0, 0, :up))) fails :place_taken("A")
+  expect wall.apply(:swap("A", "B")) fails :not_hanging("B")
+  expect wall.apply(:swap("A", "A")) fails :same_panel
+  expect wall.apply(:cable(socket, socket)) fails :same_connector
+  expect wall.apply(:unplug(socket)) fails :no_cable(_)
+
+  wall.apply(:remove("A"))
+  expect wall.apply(:reboot("A")) fails :not_hanging("A")
+}
+
+// Lets time pass, and keeps the findings of each survey that finishes. After every tick, each panel
+// that shows anything must have the very pose and outline that one of those found.
+fn watch(edit wall: Wall, edit finished: Map<Survey, Frozen<Findings>>, ticks: Int) {
+  for _ in 0..ticks {
+    wall.network.tick()
+    panels = wall.network.panels
+    if wall.network.anchor is some(anchor) and panels[anchor].findings() is some(findings) {
+      expect finished.get_or_insert(panels[anchor].survey, findings) == findings
+    }
+
+    for serial, panel in panels {
+      view = panel.view else continue
+      findings = finished[view.outline.survey]
+      expect findings.bounds == view.outline.bounds and findings.bounds.has(view.fix.pose.cell)
+      expect findings.entries.filter(entry => entry.panel == serial).map(entry => entry.pose)
+        == [view.fix.pose]
+    }
+  }
+}
+
+fn expect_to_settle_for_good(edit wall: Wall, edit finished: Map<Survey, Frozen<Findings>>) {
+  while not wall.network.is_settled() {
+    expect wall.network.now < enough_ticks
+    watch(edit wall, edit finished, 1)
+  }
+
+  views = wall.network.panels.map(panel => panel.view)
+  watch(edit wall, edit finished, 20)  // longer than any message takes
+  expect wall.network.is_settled() and wall.network.panels.map(panel => panel.view) == views
+}
+
+test "a wall maps itself again after changes at any moment" (seed: Int) {
+  var rng = random.new(seed), finished = Map<Survey, Frozen<Findings>>()
+  var wall = random_wall(edit rng, 11)
+  for _ in 0..12 {
+    watch(edit wall, edit finished, rng.below(1 << rng.below(9)))
+    try_action(edit wall, random_change(edit rng))
+  }
+
+  expect_to_settle_for_good(edit wall, edit finished)
+  expect_true_map(wall)
+}
+
+test "a miscabled wall settles too, and never mixes surveys" (seed: Int) {
+  var rng = random.new(seed), finished = Map<Survey, Frozen<Findings>>()
+  var wall = random_wall(edit rng, 11)
+  for _ in 0..12 {
+    watch(edit wall, edit finished, rng.below(1 << rng.below(9)))
+    action = if rng.chance(0.5) { random_cable(edit rng) } else { random_change(edit rng) }
+    try_action(edit wall, action)
+  }
+
+  expect_to_settle_for_good(edit wall, edit finished)
+}
+
+test "a small wall recovers from each change to each panel, at each tick of a survey" {
+  var wall = Wall(Conditions { ..perfect, max_delay: 2 })
+  var finished = Map<Survey, Frozen<Findings>>()
+  for place in 0..4 {
+    wall.apply(:hang("P{place}", pose(place % 2, place / 2, Heading.all[place])))
+  }
+
+  wall.apply(:hang("tail", pose(2, 1, :down)))
+  watch(edit wall, edit finished, each(0..24))
+
+  name = "P{each(0..4)}"
+  actions: List<Action> = [
+    :reboot(name),
+    :swap(name, "tail"),
+    :turn(name, :left),
+    :anchor(name),
+    :remove(name),
+  ]
+  wall.apply(actions[each(0..5)])
+  expect_to_settle_for_good(edit wall, edit finished)
+  expect_true_map(wall)
 }
