@@ -6,6 +6,8 @@ pub type Serial = Size
 // One end of a cable.
 pub data End { panel: Serial, connector: Connector }
 
+pub fn End.rank(self) -> (Int, Int) { (@panel, Int(@connector)) }
+
 // Names one attempt to map the wall. A greater survey replaces a lesser one. The anchor's serial
 // number keeps two surveys apart if an old anchor and a new one pick the same number.
 pub data Survey { number: Int, anchor: Serial }

@@ -2,7 +2,7 @@
 // the panels really hang, with arithmetic of its own.
 import random
 import ./geometry { Bounds, Cell, Connector, Heading, Pose }
-import ./messages { Serial }
+import ./messages { Entry, Serial }
 import ./network { Conditions }
 import ./pixels { Pixel }
 import ./wall { Action, Socket, Wall }
@@ -53,6 +53,13 @@ pub fn random_change(edit rng: random.Rng) -> Action {
 // A random action often names a panel or a cable that isn't there, and is then skipped.
 pub fn try_action(edit wall: Wall, action: Action) {
   wall.apply(action) catch _ {}
+}
+
+pub fn settled_entries(edit wall: Wall) -> List<Frozen<Entry>> {
+  expect wall.network.settle(enough_ticks)
+  findings =
+    wall.network.panels[0].findings() else panic("the anchor of a settled wall has findings")
+  findings.entries
 }
 
 // Returns the panels that cables join to the anchor.

@@ -1,0 +1,67 @@
+import random
+import ./geometry { Connector }
+import ./model { connected, perfect, pose, random_cable, random_wall, settled_entries, try_action }
+import ./wall { Socket, Wall }
+
+// A model that needs no survey: it follows every cable from the anchor, and says whether the panels
+// can lie flat. A panel's place is (x, y, quarter turns).
+fn can_lie_flat(wall: Wall) -> Bool {
+  var places = Map<Serial, (Int, Int, Int)>()
+  places[0] = (0, 0, 0)
+  for _ in wall.network.panels {
+    for near, far in wall.network.cables {
+      (x, y, turns) = places.get(near.panel) else continue
+      out = (turns + Int(near.connector)) % 4
+      place = (x + [0, 1, 0, -1][out], y + [-1, 0, 1, 0][out], (out + 6 - Int(far.connector)) % 4)
+      if places.get_or_insert(far.panel, place) != place { return false }
+    }
+  }
+
+  Set.of(places.map((_, place) => (place.0, place.1))).size == places.size
+}
+
+fn has_faults(entries: [Frozen<Entry>]) -> Bool {
+  contradictions(cables(entries)).size + overlaps(placements(entries)).size > 0
+}
+
+test "a correctly cabled wall has no faults" (seed: Int) {
+  var rng = random.new(seed)
+  var wall = random_wall(edit rng, 10)
+  expect not has_faults(settled_entries(edit wall))
+}
+
+test "faults are found exactly when the cabling is impossible" (seed: Int) {
+  var rng = random.new(seed)
+  count = 4 + rng.below(9)
+  var wall = random_wall(edit rng, count)
+  for _ in 0..rng.below(8) { try_action(edit wall, random_cable(edit rng)) }
+  entries = settled_entries(edit wall)
+  expect has_faults(entries) == not can_lie_flat(wall)
+
+  // The anchor has heard of every panel and cable, once each.
+  reached = connected(wall)
+  expect placements(entries).map(placed => placed.panel) == reached.sorted()
+  expect 2 * cables(entries).size == wall.network.cables.count((end, _) => reached.has(end.panel))
+}
+
+test "a panel that's cabled to itself is a contradiction" {
+  var wall = Wall(perfect)
+  wall.apply(:hang("A", pose(0, 0, :up)))
+  connector = each(Connector.right, :bottom, :left)
+  wall.apply(:cable(Socket { panel: "A", connector: :top }, Socket { panel: "A", connector }))
+  expect contradictions(cables(settled_entries(edit wall))).size == 1
+}
+
+test "a chain that curls back on itself overlaps, though it has no loop" {
+  var wall = Wall(perfect)
+  for index in 0..5 { wall.apply(:hang("P{index}", pose(2 * index, 0, :up))) }
+  for index in 0..4 {
+    from = Socket { panel: "P{index}", connector: :right }
+    wall.apply(:cable(from, Socket { panel: "P{index + 1}", connector: :bottom }))
+  }
+
+  entries = settled_entries(edit wall)
+  expect contradictions(cables(entries)).is_empty()
+  expect overlaps(placements(entries)).map((_, group) => group.map(placed => placed.panel))
+    == [[0, 4]]
+}
