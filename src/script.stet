@@ -1,0 +1,132 @@
+// Reads a wall file, which says how the panels are hung and what then happens to them.
+import ./geometry { Cell, Connector, Heading, Pose }
+import ./network { Percent }
+import ./wall { Action, Socket }
+
+pub type Step = act(Action) | loss(Percent) | wait(ticks: Size) | show
+
+pub data Line { number: Int, step: Step }
+
+// A line that can't be read or carried out.
+pub data BadLine { number: Int, reason: Text }
+
+type Expected { wanted: Text, found: Text }
+
+table Keyword | usage: Str {
+  row         | "row A^ B> . Cv D<"
+  hang        | "hang A^ COLUMN ROW"
+  remove      | "remove A"
+  swap        | "swap A B"
+  turn        | "turn A>"
+  reboot      | "reboot A"
+  anchor      | "anchor A"
+  cable       | "cable A.right B.left"
+  unplug      | "unplug A.right"
+  loss        | "loss PERCENT"
+  wait        | "wait TICKS"
+  show        | "show"
+}
+
+pub fn parse(text: Str) -> List<Line> {
+  var lines = List<Line>(), next_row = 0
+  for index, line in text.trim_prefix("\u{feff}").lines() {
+    number = index + 1
+    words = line.cut('#').0.words().list()
+    if words.is_empty() { continue }
+    steps = parse_line(words, edit next_row) catch e {
+      fail BadLine { number, reason: "expected {e.wanted}, but found \"{e.found}\"" }
+    }
+
+    for step in steps { lines.push(Line { number, step }) }
+  }
+
+  lines
+}
+
+fn parse_line(words: [Str], edit next_row: Int) -> List<Step> {
+  keyword = Keyword.from_name(words[0]) else fail Expected {
+    wanted: "one of {Keyword.all.map(each => each.name).join(", ")}",
+    found: words[0],
+  }
+
+  step: Step = match (keyword, words[1..]) {
+    (:row, [_, ..]) => {
+      next_row += 1
+      return parse_row(words[1..], next_row - 1)
+    }
+    (:hang, [panel, x, y]) => parse_hang(panel, Cell { x: coordinate(x), y: coordinate(y) })
+    (:remove, [panel]) => :act(:remove(name(panel)))
+    (:swap, [first, second]) => :act(:swap(name(first), name(second)))
+    (:turn, [word]) => {
+      (panel, top) = turned_panel(word)
+      :act(:turn(panel, top))
+    }
+    (:reboot, [panel]) => :act(:reboot(name(panel)))
+    (:anchor, [panel]) => :act(:anchor(name(panel)))
+    (:cable, [first, second]) => :act(:cable(socket(first), socket(second)))
+    (:unplug, [word]) => :act(:unplug(socket(word)))
+    (:loss, [word]) => :loss(percent(word))
+    (:wait, [word]) => :wait(ticks(word))
+    (:show, []) => :show
+    else => fail Expected { wanted: "a line like \"{keyword.usage}\"", found: words.join(" ") }
+  }
+
+  [step]
+}
+
+fn parse_row(words: [Str], y: Int) -> List<Step> {
+  var steps = List<Step>()
+  for x, word in words {
+    if word != "." { steps.push(parse_hang(word, Cell { x, y })) }
+  }
+
+  steps
+}
+
+fn parse_hang(word: Str, cell: Cell) -> Step {
+  (panel, top) = turned_panel(word)
+  :act(:hang(panel, Pose { cell, top }))
+}
+
+fn is_name(word: Str) -> Bool {
+  not word.is_empty() and word.bytes.all(byte => byte.is_letter() or byte.is_digit() or byte == '_')
+}
+
+fn name(word: Str) -> Text {
+  if is_name(word) { return word }
+  fail Expected { wanted: "a name of letters, digits and underscores", found: word }
+}
+
+fn turned_panel(word: Str) -> (Text, Heading) {
+  for top in Heading.all {
+    if word.strip_suffix(top.arrow) is some(panel) and is_name(panel) { return (panel, top) }
+  }
+
+  fail Expected {
+    wanted: "a name of letters, digits and underscores, and then ^, >, v or <",
+    found: word,
+  }
+}
+
+fn socket(word: Str) -> Socket {
+  if word.cut('.') is (panel, some(edge)) and Connector.from_name(edge) is some(connector) {
+    return Socket { panel: name(panel), connector }
+  }
+
+  fail Expected { wanted: "a name and then .top, .right, .bottom or .left", found: word }
+}
+
+fn coordinate(word: Str) -> Int {
+  if word.to_int() is some(number) and i32.of(number) is not none { return number }
+  fail Expected { wanted: "a column or a row that fits in 32 bits", found: word }
+}
+
+fn percent(word: Str) -> Percent {
+  if word.to_int() is some(number) and Percent.of(number) is some(valid) { return valid }
+  fail Expected { wanted: "a percentage from 0 to 100", found: word }
+}
+
+fn ticks(word: Str) -> Size {
+  if word.to_int() is some(number) and Size.of(number) is some(valid) { return valid }
+  fail Expected { wanted: "a number of ticks", found: word }
+}

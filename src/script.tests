@@ -1,0 +1,37 @@
+import ./model { pose }
+
+fn steps(text: Str) -> List<Step> { parse(text).map(line => line.step) }
+
+fn mistake(text: Str) -> Text {
+  _ = parse(text) catch e { return "{e.number}: {e.reason}" }
+  "none"
+}
+
+test "rows hang from the top down, and a dot leaves a gap" {
+  expect steps("# a wall\r\n\r\nrow A^ . vv # the top\r\n  row . B_2<\r\n") == [
+    :act(:hang("A", pose(0, 0, :up))),
+    :act(:hang("v", pose(2, 0, :down))),
+    :act(:hang("B_2", pose(1, 1, :left))),
+  ]
+}
+
+test "each other kind of line" {
+  a = Socket { panel: "A", connector: :top }
+  b = Socket { panel: "B", connector: :left }
+  expect steps("hang A> -1 2") == [:act(:hang("A", pose(-1, 2, :right)))]
+  expect steps("remove A\nswap A B") == [:act(:remove("A")), :act(:swap("A", "B"))]
+  expect steps("turn A<") == [:act(:turn("A", :left))]
+  expect steps("reboot A\nanchor B") == [:act(:reboot("A")), :act(:anchor("B"))]
+  expect steps("cable A.top B.left\nunplug A.top") == [:act(:cable(a, b)), :act(:unplug(a))]
+  expect steps("loss 100\nwait 0\nshow") == [:loss(100), :wait(0), :show]
+}
+
+test mistake {
+  "\nswap A"             => `2: expected a line like "swap A B", but found "swap A"`
+  "row A"                => `1: expected a name of letters, digits and underscores, and then ^, >, v or <, but found "A"`
+  "reboot A^"            => `1: expected a name of letters, digits and underscores, but found "A^"`
+  "unplug A.up"          => `1: expected a name and then .top, .right, .bottom or .left, but found "A.up"`
+  "loss 101"             => `1: expected a percentage from 0 to 100, but found "101"`
+  "wait -1"              => `1: expected a number of ticks, but found "-1"`
+  "hang A^ 0 2147483648" => `1: expected a column or a row that fits in 32 bits, but found "2147483648"`
+}
