@@ -1,0 +1,79 @@
+// Tells the crew what the panels of a settled wall have found.
+import ./drawing
+import ./faults { Cable, Placement }
+import ./geometry { Bounds, Cell, Pose }
+import ./messages { End, Serial }
+import ./pixels { Resolution }
+import ./wall { Wall }
+
+// Returns true if all the panels form one picture, with no faults.
+pub fn print_report(wall: Wall, resolution: Resolution, print: fn(Str)) -> Bool {
+  network = wall.network
+  serial = network.anchor else {
+    print("The wall has no anchor.")
+    return false
+  }
+
+  anchor = network.panels[serial]
+  findings = anchor.findings() else panic("the anchor of a settled wall has findings")
+  bounds = findings.bounds
+  placed = faults.placements(findings.entries)
+  print("Settled by tick {network.now}, with {network.lost} of {network.sent} messages lost.")
+  survey = "Survey {anchor.survey.number} from anchor {wall.name_of(serial)}"
+  outline = "{bounds.columns()} wide and {bounds.rows()} high"
+  print("{survey} found {placed.size.with_noun("panel", "panels")}, {outline}.")
+
+  layout = faults.layout(placed)
+  print("")
+  drawing.print_layout(wall, layout, bounds, print)
+  print("")
+  drawing.print_picture(wall, layout, bounds, resolution, print)
+  print("")
+
+  problems = contradiction_lines(wall, faults.cables(findings.entries), bounds)
+    + overlap_lines(wall, placed, bounds)
+    + unreached_lines(wall, placed)
+  for line in problems { print(line) }
+  if problems.is_empty() { print("No contradictions or overlaps.") }
+  problems.is_empty()
+}
+
+fn contradiction_lines(wall: Wall, cables: [Cable], bounds: Bounds) -> List<Text> {
+  faults.contradictions(cables).map(cable => {
+    implied = pose_text(wall, cable.far.panel, cable.implied_pose(), bounds)
+    found = pose_text(wall, cable.far.panel, cable.far_pose, bounds)
+    "Contradiction: {cable_text(wall, cable)} puts {implied}, but the survey has {found}."
+  })
+}
+
+fn overlap_lines(wall: Wall, placed: [Placement], bounds: Bounds) -> List<Text> {
+  faults.overlaps(placed).map((cell, group) => {
+    "Overlap at {cell_text(cell, bounds)}: {names(wall, group.map(each => each.panel))}"
+  })
+}
+
+// No panel can know about these, so they come from the wall file.
+fn unreached_lines(wall: Wall, placed: [Placement]) -> List<Text> {
+  reached = Set.of(placed.map(each => each.panel))
+  unreached = wall.poses.keys().filter(panel => not reached.has(panel)).sorted()
+  if unreached.is_empty() { [] } else { ["Not connected to the anchor: {names(wall, unreached)}"] }
+}
+
+fn names(wall: Wall, panels: [Serial]) -> Text {
+  panels.map(panel => wall.name_of(panel)).join(" ")
+}
+
+fn cable_text(wall: Wall, cable: Cable) -> Text {
+  "{end_text(wall, cable.near)}-{end_text(wall, cable.far)}"
+}
+
+fn end_text(wall: Wall, end: End) -> Text { "{wall.name_of(end.panel)}.{end.connector.name}" }
+
+fn pose_text(wall: Wall, panel: Serial, pose: Pose, bounds: Bounds) -> Text {
+  "{wall.name_of(panel)}{pose.top.arrow} at {cell_text(pose.cell, bounds)}"
+}
+
+fn cell_text(cell: Cell, bounds: Bounds) -> Text {
+  offset = bounds.offset_of(cell)
+  "({offset.x},{offset.y})"
+}

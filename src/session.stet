@@ -1,0 +1,53 @@
+// Carries out a wall file.
+import ./network { Conditions }
+import ./pixels { Resolution }
+import ./report
+import ./script { BadLine, Line }
+import ./wall { Action, Wall }
+
+pub data Settings { conditions: Conditions, resolution: Resolution, max_ticks: Int }
+
+pub type Verdict = sound | faulty | unsettled
+
+// Returns the verdict on the wall as the file leaves it.
+pub fn run(text: Str, settings: Settings, print: fn(Str)) -> Verdict {
+  lines = script.parse(text)
+  rehearse(lines, settings.conditions)
+
+  var wall = Wall(settings.conditions)
+  for index, line in lines {
+    match line.step {
+      :act(action) => act(edit wall, action, line.number)
+      :loss(percent) => wall.network.loss = percent
+      :wait(ticks) => for _ in 0..ticks { wall.network.tick() }
+      // The wall is always shown at the end, so a last `show` adds nothing.
+      :show => if index < lines.size - 1 {
+        _ = show(edit wall, settings, print)
+        print("")
+      }
+    }
+  }
+
+  show(edit wall, settings, print)
+}
+
+// Tries the actions with no time passing, so that a mistake is refused before anything is printed.
+fn rehearse(lines: [Line], conditions: Conditions) {
+  var wall = Wall(conditions)
+  for line in lines {
+    if line.step is :act(action) { act(edit wall, action, line.number) }
+  }
+}
+
+fn act(edit wall: Wall, action: Action, line_number: Int) {
+  wall.apply(action) catch refusal { fail BadLine { number: line_number, reason: refusal.text() } }
+}
+
+fn show(edit wall: Wall, settings: Settings, print: fn(Str)) -> Verdict {
+  if not wall.network.settle(settings.max_ticks) {
+    print("The wall hasn't settled by tick {wall.network.now}. Lower the loss or raise --ticks.")
+    return :unsettled
+  }
+
+  if report.print_report(wall, settings.resolution, print) { :sound } else { :faulty }
+}
