@@ -2,6 +2,7 @@
 import ./drawing
 import ./faults { Cable, Placement }
 import ./geometry { Bounds, Cell, Pose }
+import ./loops { Wiring }
 import ./messages { End, Serial }
 import ./pixels { Resolution }
 import ./wall { Wall }
@@ -30,7 +31,7 @@ pub fn print_report(wall: Wall, resolution: Resolution, print: fn(Str)) -> Bool 
   drawing.print_picture(wall, layout, bounds, resolution, print)
   print("")
 
-  problems = contradiction_lines(wall, faults.cables(findings.entries), bounds)
+  problems = contradiction_lines(wall, Wiring(findings.entries), bounds)
     + overlap_lines(wall, placed, bounds)
     + unreached_lines(wall, placed)
   for line in problems { print(line) }
@@ -38,12 +39,20 @@ pub fn print_report(wall: Wall, resolution: Resolution, print: fn(Str)) -> Bool 
   problems.is_empty()
 }
 
-fn contradiction_lines(wall: Wall, cables: [Cable], bounds: Bounds) -> List<Text> {
-  faults.contradictions(cables).map(cable => {
+fn contradiction_lines(wall: Wall, wiring: Wiring, bounds: Bounds) -> List<Text> {
+  var lines = List<Text>()
+  for cable in faults.contradictions(wiring.cables) {
     implied = pose_text(wall, cable.far.panel, cable.implied_pose(), bounds)
     found = pose_text(wall, cable.far.panel, cable.far_pose, bounds)
-    "Contradiction: {cable_text(wall, cable)} puts {implied}, but the survey has {found}."
-  })
+    lines.push(
+      "Contradiction: {cable_text(wall, cable)} puts {implied}, but the survey has {found}."
+    )
+    lines.push("  Loop: {names(wall, wiring.loop_closed_by(cable).map(end => end.panel))}")
+  }
+
+  suspects = wiring.suspects().map(cable => cable_text(wall, cable))
+  if not suspects.is_empty() { lines.push("Cables to check first: {suspects.join(", ")}") }
+  lines
 }
 
 fn overlap_lines(wall: Wall, placed: [Placement], bounds: Bounds) -> List<Text> {

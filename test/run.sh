@@ -31,3 +31,4 @@ code=0
 "$PROGRAM" wrapped.wall > wrapped.out || code=$?
 [ "$code" = 1 ]
 grep -q '^Contradiction: ' wrapped.out
+grep -qxF 'Cables to check first: P0_50.left-P99_50.right' wrapped.out

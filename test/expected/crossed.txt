@@ -27,6 +27,10 @@ Survey 1 from anchor A found 12 panels, 4 wide and 3 high.
 +----------+----------+----------+----------+
 
 Contradiction: F.bottom-G.left puts G> at (1,2), but the survey has G^ at (2,1).
+  Loop: F G C B
 Contradiction: I.right-J.left puts J^ at (1,2), but the survey has J< at (2,1).
+  Loop: I J F B A E
 Contradiction: J.right-K.top puts Kv at (2,0), but the survey has K< at (2,2).
+  Loop: J K G C B F
+Cables to check first: B.top-C.right, E.left-I.top, F.right-J.top, F.bottom-G.left, I.right-J.left, J.right-K.top
 Overlap at (2,1): G J

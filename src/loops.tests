@@ -1,0 +1,48 @@
+import random
+import ./geometry { origin }
+import ./model { perfect, pose, random_cable, random_wall, settled_entries, try_action }
+import ./wall { Socket, Wall }
+
+test "a reported loop is a real loop of cables, which doesn't come back to its starting pose" (
+  seed: Int,
+) {
+  var rng = random.new(seed)
+  var wall = random_wall(edit rng, 11)
+  for _ in 0..3 { try_action(edit wall, random_cable(edit rng)) }
+  wiring = Wiring(settled_entries(edit wall))
+  for cable in faults.contradictions(wiring.cables) {
+    var panel = cable.near.panel, walked = origin
+    for end in wiring.loop_closed_by(cable) {
+      expect end.panel == panel
+      far = wall.network.cables[end]
+      walked = walked.across(end.connector, far.connector)
+      panel = far.panel
+    }
+
+    expect panel == cable.near.panel and walked != origin
+  }
+}
+
+test "if one wrong cable causes a contradiction, it's among the suspects" (seed: Int) {
+  var rng = random.new(seed)
+  count = 8 + rng.below(5)
+  var wall = random_wall(edit rng, count)
+  correct = copy wall.network.cables
+  try_action(edit wall, random_cable(edit rng))
+  wiring = Wiring(settled_entries(edit wall))
+  expect wiring.suspects().any(cable => correct.get(cable.near) != cable.far)
+    == not faults.contradictions(wiring.cables).is_empty()
+}
+
+test "a cable from one side of a full wall to the other is the only suspect" {
+  var wall = Wall(perfect)
+  for place in 0..12 {
+    wall.apply(:hang("P{place}", pose(place % 4, place / 4, :up)))
+  }
+
+  wall.apply(
+    :cable(Socket { panel: "P4", connector: :left }, Socket { panel: "P7", connector: :right })
+  )
+  suspects = Wiring(settled_entries(edit wall)).suspects()
+  expect suspects.map(cable => (cable.near.panel, cable.far.panel)) == [(4, 7)]
+}
