@@ -62,6 +62,14 @@ test "a wall that doesn't settle isn't drawn" with scenarios {
   })
 }
 
+test "the slowest cables give the same picture" with scenarios {
+  with_tool(() => {
+    outcome = run_command("stage --delay 1000")
+    expect outcome.stdout.cut_text("\n\n").1 == stage_output.cut_text("\n\n").1
+    expect run_command("stage --delay 1001").exit_code == 2
+  })
+}
+
 test "bad input is refused before anything is drawn" with scenarios {
   with_tool(() => {
     expect run_command("", input: "row A^\nshow\nreboot B")

@@ -4,7 +4,9 @@ import ./messages { End, Message, Serial }
 import ./panel { Panel }
 
 pub type Percent = Int where 0 <= it <= 100
-pub type Delay = Int where 1 <= it <= 1_000_000_000  // small enough to add to the time
+
+// Panels repeat themselves, so the messages on a cable take memory in proportion to its delay.
+pub type Delay = Int where 1 <= it <= 1000
 
 // A message is lost `loss` percent of the time, and otherwise takes from 1 to `max_delay` ticks.
 pub data Conditions { seed: Int, loss: Percent, max_delay: Delay }
