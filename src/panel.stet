@@ -105,6 +105,9 @@ spec fn offers(message: Message, near: Connector, link: Connector?, fix: Fix) ->
 }
 
 pub fn Panel.receive(edit self, near: Connector, message: Message) {
+  // A late message from an earlier survey changes nothing.
+  claim if message.survey() < old @survey { identical(self, old self) }
+
   // New coordinates come from an offer in the survey that they name.
   claim if @work is some(work) and (old @work)?.fix != work.fix {
     offers(message, near, @links[Int(near)], work.fix)
@@ -139,6 +142,14 @@ pub fn Panel.receive(edit self, near: Connector, message: Message) {
 
 // Lets one tick pass. Returns the messages to send, each with the connector that it leaves by.
 pub fn Panel.tick(edit self) -> List<(Connector, Message)> {
+  // Only the anchor makes an outline, and it does so from its findings in the current survey.
+  claim if @view != old @view {
+    @is_anchor
+      and @view is some(view)
+      and @work?.fix == view.fix
+      and @findings()?.bounds == view.outline.bounds
+  }
+
   if @is_anchor { @lead() }
   @gather()
   if @ticks_to_speak > 0 {
