@@ -18,3 +18,12 @@
    never accused.
 5. After any swaps, reboots and lost messages, the wall settles again once messages get through, and
    stays settled until something else changes.
+
+## Other rules
+- A panel keeps showing its last picture until a new survey finishes, unless it loses power.
+- A reboot takes no time, and the panel's neighbors don't sense it.
+- Unplugging a cable loses the messages that are on it.
+- Panels that touch without a cable are no fault, as long as each is connected to the anchor somehow.
+- Removing the anchor leaves the wall without one, even if it's hung again, until an `anchor` line.
+- A wall file with any mistake in it is refused before anything is drawn.
+- The same file and options always give the same output.
