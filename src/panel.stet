@@ -56,12 +56,21 @@ pub type Panel {
   patience: Int = first_patience,
 }
   claim if @work is some(work) { work.fix.survey == @survey }
+  claim if @view is some(view) { view.fix.survey <= @survey }
 
   // A panel never goes back to an earlier survey, and gets coordinates at most once in each.
   claim every method { @survey >= old @survey }
   claim every method {
     @survey > old @survey or @work is none or @work?.fix == (old @work)?.fix
   }
+
+  // Unless it loses power, it keeps its picture until a later survey gives it another.
+  claim every method except [reboot] { keeps_picture(old @view, @view) }
+
+spec fn keeps_picture(before: View?, after: View?) -> Bool {
+  shown = before else return true
+  after is some(view) and (view == shown or view.fix.survey > shown.fix.survey)
+}
 
 pub fn Panel.new(serial: Serial, is_anchor: Bool = false) -> Panel { Panel { serial, is_anchor } }
 

@@ -55,6 +55,26 @@ test "the old view stays whole until the new survey's own outline arrives" {
   expect panel.view == View { fix: fix(2, 7), outline: outline(2, 8) }
 }
 
+test "a panel that leaves its survey keeps its picture, unless it loses power" {
+  var panel = middle_panel()
+  panel.receive(:left, offer_from_left(1, 0))
+  panel.receive(:left, :finished(outline(1, 2)))
+  match each(0..5) {
+    0 => panel.sense(:left, none)
+    1 => panel.sense(:top, :bottom)
+    2 => panel.set_anchor(true)
+    3 => panel.receive(:right, :void(survey(1)))
+    else => panel.receive(:right, :finished(outline(2, 8)))
+  }
+
+  expect panel.phase() == :lost
+  for _ in 0..2 * first_patience { _ = panel.tick() }
+  expect panel.view == View { fix: fix(1, 1), outline: outline(1, 2) }
+
+  panel.reboot()
+  expect panel.view is none
+}
+
 test "an outline from a survey that the panel missed isn't used" {
   var panel = middle_panel()
   panel.receive(:left, offer_from_left(1, 0))
