@@ -25,6 +25,29 @@ pub type Network {
   pub readonly sent: Int = 0,
   pub readonly lost: Int = 0,
 }
+  // Only the panel that the crew chose takes itself for the anchor.
+  claim if @anchor is some(anchor) { anchor < @panels.size }
+  claim every serial, panel in @panels {
+    panel.serial == serial and panel.is_anchor == (@anchor == serial)
+  }
+
+  // A cable has two ends, and panels sense just the cables that are there.
+  claim every near: End {
+    if @cables.get(near) is some(far) {
+      near.panel < @panels.size and far != near and @cables.get(far) == near
+    }
+  }
+
+  claim every end: End {
+    if end.panel < @panels.size {
+      @panels[end.panel].links[Int(end.connector)] == @cables.get(end)?.connector
+    }
+  }
+
+  // No message outlives its cable.
+  claim every _, packets in @in_flight {
+    every packet in packets { @cables.has(packet.to) }
+  }
 
 pub fn Network.new(conditions: Conditions) -> Network {
   Network {
@@ -51,29 +74,48 @@ pub fn Network.set_anchor(edit self, anchor: Serial?) {
 // The neighbors sense nothing, and messages to and from the panel are still delivered.
 pub fn Network.reboot(edit self, panel: Serial) { @panels[panel].reboot() }
 
+spec fn unless_joined_to(far: End?, unplugged: [End]) -> End? {
+  if unplugged.has(try far) { none } else { far }
+}
+
 // Joins two connectors, in place of any cables that they had.
 pub fn Network.plug(edit self, a: End, b: End) {
   require a != b
+  claim @cables.get(a) == b
+  claim every end: End {
+    end == a or end == b or @cables.get(end) == unless_joined_to((old @cables).get(end), [a, b])
+  }
 
   @unplug(a)
   @unplug(b)
-  for (near, far) in [(a, b), (b, a)] {
-    @cables[near] = far
-    @panels[near.panel].sense(near.connector, far.connector)
-  }
+  @cables[a] = b
+  @cables[b] = a
+  @panels[a.panel].sense(a.connector, b.connector)
+  @panels[b.panel].sense(b.connector, a.connector)
 }
 
 // Removes a connector's cable, if it has one, along with the messages that are on it.
 pub fn Network.unplug(edit self, near: End) {
-  far = @cables.get(near) else return
-  for end in [near, far] {
-    @cables.swap_remove(end)
-    @panels[end.panel].sense(end.connector, none)
+  claim not @cables.has(near)
+  claim every end: End {
+    end == near or @cables.get(end) == unless_joined_to((old @cables).get(end), [near])
   }
 
-  for _, edit packets in @in_flight {
-    packets.retain(packet => packet.to != near and packet.to != far)
+  far = @cables.get(near) else return
+  @cables.swap_remove(near)
+  @cables.swap_remove(far)
+  @panels[near.panel].sense(near.connector, none)
+  @panels[far.panel].sense(far.connector, none)
+  drop_packets(edit @in_flight, near, far)
+}
+
+fn drop_packets(edit in_flight: Map<Int, List<Packet>>, a: End, b: End) {
+  claim in_flight.keys() == (old in_flight).keys()
+  claim every arrival, packets in in_flight {
+    packets == (old in_flight)[arrival].filter(packet => packet.to != a and packet.to != b)
   }
+
+  for _, edit packets in in_flight { packets.retain(packet => packet.to != a and packet.to != b) }
 }
 
 pub fn Network.tick(edit self) {

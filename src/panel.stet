@@ -40,11 +40,11 @@ type Work {
 }
 
 pub type Panel {
-  serial: Serial,
+  pub readonly serial: Serial,
 
   // The neighbor's connector that each of its own meets.
-  links: [Connector?; 4] = [none; 4],
-  is_anchor: Bool,
+  pub readonly links: [Connector?; 4] = [none; 4],
+  pub readonly is_anchor: Bool,
 
   // The greatest survey that it has heard of.
   pub readonly survey: Survey = Survey { number: 0, anchor: 0 },
