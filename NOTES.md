@@ -23,6 +23,8 @@
 - A panel keeps showing its last picture until a new survey finishes, unless it loses power.
 - A reboot takes no time, and the panel's neighbors don't sense it.
 - Unplugging a cable loses the messages that are on it.
+- A panel that's hung, swapped or turned is cabled to each neighbor, in place of any cable that the
+  neighbor's connector had.
 - Panels that touch without a cable are no fault, as long as each is connected to the anchor somehow.
 - Removing the anchor leaves the wall without one, even if it's hung again, until an `anchor` line.
 - A wall file with any mistake in it is refused before anything is drawn.

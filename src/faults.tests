@@ -1,15 +1,16 @@
 import random
+import ./crew { Crew }
 import ./geometry { Connector }
-import ./model { connected, perfect, pose, random_cable, random_wall, settled_entries, try_action }
+import ./model { perfect, pose, random_cable, random_rig, settled_entries }
 import ./wall { Socket, Wall }
 
 // A model that needs no survey: it follows every cable from the anchor, and says whether the panels
 // can lie flat. A panel's place is (x, y, quarter turns).
-fn can_lie_flat(wall: Wall) -> Bool {
+fn can_lie_flat(crew: Crew) -> Bool {
   var places = Map<Serial, (Int, Int, Int)>()
   places[0] = (0, 0, 0)
-  for _ in wall.network.panels {
-    for near, far in wall.network.cables {
+  for _ in crew.names {
+    for near, far in crew.cables {
       (x, y, turns) = places.get(near.panel) else continue
       out = (turns + Int(near.connector)) % 4
       place = (x + [0, 1, 0, -1][out], y + [-1, 0, 1, 0][out], (out + 6 - Int(far.connector)) % 4)
@@ -26,22 +27,22 @@ fn has_faults(entries: [Frozen<Entry>]) -> Bool {
 
 test "a correctly cabled wall has no faults" (seed: Int) {
   var rng = random.new(seed)
-  var wall = random_wall(edit rng, 10)
-  expect not has_faults(settled_entries(edit wall))
+  var rig = random_rig(edit rng, 10)
+  expect not has_faults(settled_entries(edit rig.wall))
 }
 
 test "faults are found exactly when the cabling is impossible" (seed: Int) {
   var rng = random.new(seed)
   count = 4 + rng.below(9)
-  var wall = random_wall(edit rng, count)
-  for _ in 0..rng.below(8) { try_action(edit wall, random_cable(edit rng)) }
-  entries = settled_entries(edit wall)
-  expect has_faults(entries) == not can_lie_flat(wall)
+  var rig = random_rig(edit rng, count)
+  for _ in 0..rng.below(8) { rig.apply(random_cable(edit rng)) }
+  entries = settled_entries(edit rig.wall)
+  expect has_faults(entries) == not can_lie_flat(rig.crew)
 
   // The anchor has heard of every panel and cable, once each.
-  reached = connected(wall)
+  reached = rig.crew.connected()
   expect placements(entries).map(placed => placed.panel) == reached.sorted()
-  expect 2 * cables(entries).size == wall.network.cables.count((end, _) => reached.has(end.panel))
+  expect 2 * cables(entries).size == rig.crew.cables.count((end, _) => reached.has(end.panel))
 }
 
 test "a panel that's cabled to itself is a contradiction" {

@@ -1,20 +1,20 @@
 import random
 import ./geometry { origin }
-import ./model { perfect, pose, random_cable, random_wall, settled_entries, try_action }
+import ./model { perfect, pose, random_cable, random_rig, settled_entries }
 import ./wall { Socket, Wall }
 
 test "a reported loop is a real loop of cables, which doesn't come back to its starting pose" (
   seed: Int,
 ) {
   var rng = random.new(seed)
-  var wall = random_wall(edit rng, 11)
-  for _ in 0..3 { try_action(edit wall, random_cable(edit rng)) }
-  wiring = Wiring(settled_entries(edit wall))
+  var rig = random_rig(edit rng, 11)
+  for _ in 0..3 { rig.apply(random_cable(edit rng)) }
+  wiring = Wiring(settled_entries(edit rig.wall))
   for cable in faults.contradictions(wiring.cables) {
     var panel = cable.near.panel, walked = origin
     for end in wiring.loop_closed_by(cable) {
       expect end.panel == panel
-      far = wall.network.cables[end]
+      far = rig.crew.cables[end]
       walked = walked.across(end.connector, far.connector)
       panel = far.panel
     }
@@ -26,10 +26,10 @@ test "a reported loop is a real loop of cables, which doesn't come back to its s
 test "if one wrong cable causes a contradiction, it's among the suspects" (seed: Int) {
   var rng = random.new(seed)
   count = 8 + rng.below(5)
-  var wall = random_wall(edit rng, count)
-  correct = copy wall.network.cables
-  try_action(edit wall, random_cable(edit rng))
-  wiring = Wiring(settled_entries(edit wall))
+  var rig = random_rig(edit rng, count)
+  correct = copy rig.crew.cables
+  rig.apply(random_cable(edit rng))
+  wiring = Wiring(settled_entries(edit rig.wall))
   expect wiring.suspects().any(cable => correct.get(cable.near) != cable.far)
     == not faults.contradictions(wiring.cables).is_empty()
 }

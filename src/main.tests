@@ -34,6 +34,7 @@ test "panels that are cut off are listed, but not those that were removed" with 
   with_tool(() => {
     expect_report("row A^ B^ C^ D^\nremove B", 1, "\nNot connected to the anchor: C D\n")
     expect_report("row A^ B^\nremove A", 1, "The wall has no anchor.\n")
+    expect_report("row A^ B^\nremove A\nhang A^ 0 0", 1, "The wall has no anchor.\n")
     expect_report("", 1, "The wall has no anchor.\n")
   })
 }

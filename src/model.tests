@@ -1,6 +1,7 @@
-// Random walls, and a plain model of what their panels should discover. The model works from where
-// the panels really hang, with arithmetic of its own.
+// Random walls, each kept beside the plain model in crew.tests, which says what its panels should
+// discover.
 import random
+import ./crew { Crew }
 import ./geometry { Bounds, Cell, Connector, Heading, Pose }
 import ./messages { Entry, Serial }
 import ./network { Conditions }
@@ -14,17 +15,25 @@ pub fn pick<T: Copy>(edit rng: random.Rng, items: [T]) -> T { items[rng.below(it
 
 pub fn pose(x: Int, y: Int, top: Heading) -> Pose { Pose { cell: Cell { x, y }, top } }
 
+// A wall and its model, which are given the same actions.
+pub data Rig { wall: Wall, crew: Crew = Crew {} }
+
 // Hangs `count` panels on a grid of 4 by 3, in any order and any way up, on a poor network.
-pub fn random_wall(edit rng: random.Rng, count: Size) -> Wall {
-  var wall =
-    Wall(Conditions { seed: rng.below(1 << 32), loss: rng.below(70), max_delay: 1 + rng.below(12) })
+pub fn random_rig(edit rng: random.Rng, count: Size) -> Rig {
+  conditions = Conditions {
+    seed: rng.below(1 << 32),
+    loss: rng.below(70),
+    max_delay: 1 + rng.below(12),
+  }
+
+  var rig = Rig { wall: Wall(conditions) }
   var places = List.filled_by(12, place => place)
   rng.shuffle(edit places)
   for place in places[..count] {
-    wall.apply(:hang("P{place}", pose(place % 4, place / 4, pick(edit rng, Heading.all))))
+    rig.apply(:hang("P{place}", pose(place % 4, place / 4, pick(edit rng, Heading.all))))
   }
 
-  wall
+  rig
 }
 
 fn random_socket(edit rng: random.Rng) -> Socket {
@@ -50,9 +59,22 @@ pub fn random_change(edit rng: random.Rng) -> Action {
   }
 }
 
-// A random action often names a panel or a cable that isn't there, and is then skipped.
-pub fn try_action(edit wall: Wall, action: Action) {
-  wall.apply(action) catch _ {}
+// A random action often names a panel or a cable that isn't there, and both must then refuse it.
+pub fn Rig.apply(edit self, action: Action) {
+  var views = @wall.network.panels.map(panel => panel.view)
+  if @crew.apply(action) is some(unpowered) {
+    @wall.apply(action)
+    views.grow_to(@crew.names.size, none)
+    for panel in unpowered { views[panel] = none }
+  } else {
+    expect @wall.apply(action) fails _
+  }
+
+  network = @wall.network
+  expect @wall.poses == @crew.poses
+  expect network.cables == @crew.cables
+  expect network.anchor == @crew.anchor
+  expect network.panels.map(panel => panel.view) == views
 }
 
 pub fn settled_entries(edit wall: Wall) -> List<Frozen<Entry>> {
@@ -62,38 +84,16 @@ pub fn settled_entries(edit wall: Wall) -> List<Frozen<Entry>> {
   findings.entries
 }
 
-// Returns the panels that cables join to the anchor.
-pub fn connected(wall: Wall) -> List<Serial> {
-  var found: List<Serial> = [wall.network.anchor else return []]
-  for _ in wall.network.panels {
-    for near, far in wall.network.cables {
-      if found.has(near.panel) { found.push_unique(far.panel) }
-    }
-  }
-
-  found
-}
-
-fn seen_from(anchor: Pose, panel: Pose) -> Pose {
-  (x, y) = (panel.cell.x - anchor.cell.x, panel.cell.y - anchor.cell.y)
-  top = Heading.all[(4 + Int(panel.top) - Int(anchor.top)) % 4]
-  match anchor.top {
-    :up => pose(x, y, top)
-    :right => pose(y, -x, top)
-    :down => pose(-x, -y, top)
-    :left => pose(-y, x, top)
-  }
-}
-
 // Checks every panel and pixel of a correctly cabled wall that has settled.
-pub fn expect_true_map(wall: Wall) {
-  reached = connected(wall)
+pub fn Rig.expect_true_map(self) {
+  Rig { wall, crew } = self
+  reached = crew.connected()
   for serial, panel in wall.network.panels {
     expect panel.phase() == if reached.has(serial) { :lit } else { :lost }
   }
 
-  anchor = wall.network.anchor else return
-  poses = reached.map(serial => seen_from(wall.poses[anchor], wall.poses[serial]))
+  anchor = crew.anchor else return
+  poses = reached.map(serial => crew.seen_from(anchor, serial))
   xs = poses.map(each => each.cell.x).sorted()
   ys = poses.map(each => each.cell.y).sorted()
   bounds = Bounds { left: xs[0], top: ys[0], right: xs[xs.size - 1], bottom: ys[ys.size - 1] }

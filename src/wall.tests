@@ -1,27 +1,24 @@
 import random
 import ./messages { Findings, Survey }
-import ./model {
-  enough_ticks, expect_true_map, perfect, pose, random_cable, random_change, random_wall,
-  try_action,
-}
+import ./model { Rig, enough_ticks, perfect, pose, random_cable, random_change, random_rig }
 
 test "panels map a wall of any shape, however they're turned" (seed: Int) {
   var rng = random.new(seed)
   count = 1 + rng.below(12)
-  var wall = random_wall(edit rng, count)
-  expect wall.network.settle(enough_ticks)
-  expect_true_map(wall)
+  var rig = random_rig(edit rng, count)
+  expect rig.wall.network.settle(enough_ticks)
+  rig.expect_true_map()
 }
 
 test "a wall doesn't settle until messages get through" {
   var rng = random.new(1)
-  var wall = random_wall(edit rng, 12)
-  wall.network.loss = 100
-  expect not wall.network.settle(1000)
+  var rig = random_rig(edit rng, 12)
+  rig.wall.network.loss = 100
+  expect not rig.wall.network.settle(1000)
 
-  wall.network.loss = 95
-  expect wall.network.settle(enough_ticks)
-  expect_true_map(wall)
+  rig.wall.network.loss = 95
+  expect rig.wall.network.settle(enough_ticks)
+  rig.expect_true_map()
 }
 
 test "an action that can't be done is refused" {
@@ -37,6 +34,41 @@ test "an action that can't be done is refused" {
 
   wall.apply(:remove("A"))
   expect wall.apply(:reboot("A")) fails :not_hanging("A")
+}
+
+test "each action leaves the poses, cables, anchor and pictures that the model says" (seed: Int) {
+  var rng = random.new(seed)
+  var rig = random_rig(edit rng, 10)
+  rig.wall.network.loss = 0
+  for _ in 0..20 {
+    // Only a panel that shows a picture can be seen to lose it.
+    expect rig.wall.network.settle(enough_ticks)
+    rig.apply(if rng.chance(0.2) { random_cable(edit rng) } else { random_change(edit rng) })
+  }
+}
+
+test "a panel that's turned points where it was asked to, and it alone goes dark" {
+  var wall = Wall(perfect)
+  wall.apply(:hang("A", pose(0, 0, :up)))
+  wall.apply(:hang("B", pose(1, 0, each(Heading.all))))
+  expect wall.network.settle(enough_ticks)
+
+  top = each(Heading.all)
+  wall.apply(:turn("B", top))
+  expect wall.network.panels.map(panel => panel.view is none) == [false, true]
+  expect wall.network.settle(enough_ticks)
+  expect wall.network.panels[1].view?.fix.pose == pose(1, 0, top)
+}
+
+test "a panel that's hung takes its neighbor's connector from a cable that led elsewhere" {
+  var rig = Rig { wall: Wall(perfect) }
+  rig.apply(:hang("A", pose(0, 0, :up)))
+  rig.apply(:hang("far", pose(3, 0, :up)))
+  rig.apply(
+    :cable(Socket { panel: "A", connector: :right }, Socket { panel: "far", connector: :left })
+  )
+  rig.apply(:hang("near", pose(1, 0, :up)))
+  expect rig.wall.network.cables.map((end, _) => end.panel).sorted() == [0, 2]
 }
 
 // Lets time pass, and keeps the findings of each survey that finishes. After every tick, each panel
@@ -72,37 +104,37 @@ fn expect_to_settle_for_good(edit wall: Wall, edit finished: Map<Survey, Frozen<
 
 test "a wall maps itself again after changes at any moment" (seed: Int) {
   var rng = random.new(seed), finished = Map<Survey, Frozen<Findings>>()
-  var wall = random_wall(edit rng, 11)
+  var rig = random_rig(edit rng, 11)
   for _ in 0..12 {
-    watch(edit wall, edit finished, rng.below(1 << rng.below(9)))
-    try_action(edit wall, random_change(edit rng))
+    watch(edit rig.wall, edit finished, rng.below(1 << rng.below(9)))
+    rig.apply(random_change(edit rng))
   }
 
-  expect_to_settle_for_good(edit wall, edit finished)
-  expect_true_map(wall)
+  expect_to_settle_for_good(edit rig.wall, edit finished)
+  rig.expect_true_map()
 }
 
 test "a miscabled wall settles too, and never mixes surveys" (seed: Int) {
   var rng = random.new(seed), finished = Map<Survey, Frozen<Findings>>()
-  var wall = random_wall(edit rng, 11)
+  var rig = random_rig(edit rng, 11)
   for _ in 0..12 {
-    watch(edit wall, edit finished, rng.below(1 << rng.below(9)))
+    watch(edit rig.wall, edit finished, rng.below(1 << rng.below(9)))
     action = if rng.chance(0.5) { random_cable(edit rng) } else { random_change(edit rng) }
-    try_action(edit wall, action)
+    rig.apply(action)
   }
 
-  expect_to_settle_for_good(edit wall, edit finished)
+  expect_to_settle_for_good(edit rig.wall, edit finished)
 }
 
 test "a small wall recovers from each change to each panel, at each tick of a survey" {
-  var wall = Wall(Conditions { ..perfect, max_delay: 2 })
+  var rig = Rig { wall: Wall(Conditions { ..perfect, max_delay: 2 }) }
   var finished = Map<Survey, Frozen<Findings>>()
   for place in 0..4 {
-    wall.apply(:hang("P{place}", pose(place % 2, place / 2, Heading.all[place])))
+    rig.apply(:hang("P{place}", pose(place % 2, place / 2, Heading.all[place])))
   }
 
-  wall.apply(:hang("tail", pose(2, 1, :down)))
-  watch(edit wall, edit finished, each(0..24))
+  rig.apply(:hang("tail", pose(2, 1, :down)))
+  watch(edit rig.wall, edit finished, each(0..24))
 
   name = "P{each(0..4)}"
   actions: List<Action> = [
@@ -112,7 +144,7 @@ test "a small wall recovers from each change to each panel, at each tick of a su
     :anchor(name),
     :remove(name),
   ]
-  wall.apply(actions[each(0..5)])
-  expect_to_settle_for_good(edit wall, edit finished)
-  expect_true_map(wall)
+  rig.apply(actions[each(0..5)])
+  expect_to_settle_for_good(edit rig.wall, edit finished)
+  rig.expect_true_map()
 }

@@ -1,0 +1,128 @@
+// A plain model of what the crew's actions do, written from README.md. It reads nothing from a Wall
+// and has arithmetic of its own, so that a slip in the real code can't be in both.
+import ./geometry { Cell, Connector, Heading, Pose }
+import ./messages { End, Serial }
+import ./wall { Action, Socket }
+
+pub data Crew {
+  names: List<Text> = [],  // by serial number
+  poses: Map<Serial, Pose> = Map(),
+  cables: Map<End, End> = Map(),
+  anchor: Serial? = none,
+}
+
+// Returns the panels that lose power, or none if the action can't be done.
+pub fn Crew.apply(edit self, action: Action) -> List<Serial>? {
+  match action {
+    :hang(name, pose) => {
+      if @find(name) is not none or @poses.any((_, other) => other.cell == pose.cell) {
+        return none
+      }
+
+      if @names.is_empty() { @anchor = 0 }
+      @names.push_unique(name)
+      return @move([(try @names.find(name), pose)])
+    }
+    :remove(name) => {
+      panel = try @find(name)
+      if @anchor == panel { @anchor = none }
+      return @move([(panel, none)])
+    }
+    :swap(first, second) => {
+      (a, b) = (try @find(first), try @find(second))
+      if a == b { return none }
+      return @move([
+        (a, Pose { cell: @poses[b].cell, top: @poses[a].top }),
+        (b, Pose { cell: @poses[a].cell, top: @poses[b].top }),
+      ])
+    }
+    :turn(name, top) => {
+      panel = try @find(name)
+      return @move([(panel, Pose { cell: @poses[panel].cell, top })])
+    }
+    :reboot(name) => return [try @find(name)]
+    :anchor(name) => @anchor = try @find(name)
+    :cable(first, second) => {
+      (a, b) = (try @end_of(first), try @end_of(second))
+      if a == b { return none }
+      @join(a, b)
+    }
+    :unplug(socket) => {
+      pulled = try @end_of(socket)
+      if not @cables.has(pulled) { return none }
+      @pull_cables(end => end == pulled)
+    }
+  }
+
+  []
+}
+
+fn Crew.find(self, name: Text) -> Serial? {
+  panel = try @names.find(name)
+  if @poses.has(panel) { panel } else { none }
+}
+
+fn Crew.end_of(self, socket: Socket) -> End? {
+  End { panel: try @find(socket.panel), connector: socket.connector }
+}
+
+fn Crew.pull_cables(edit self, is_pulled: fn(End) -> Bool) {
+  @cables.retain((near, far) => not is_pulled(near) and not is_pulled(far))
+}
+
+fn Crew.join(edit self, a: End, b: End) {
+  @pull_cables(end => end == a or end == b)
+  @cables[a] = b
+  @cables[b] = a
+}
+
+// Hangs each panel in a new pose, or takes it away, and cables it afresh. Returns those panels.
+fn Crew.move(edit self, moves: [(Serial, Pose?)]) -> List<Serial> {
+  for (panel, target) in moves {
+    if target is some(pose) { @poses[panel] = pose } else { @poses.swap_remove(panel) }
+  }
+
+  moved = moves.map(each => each.0)
+  @pull_cables(end => moved.has(end.panel))
+  ends = @poses.keys().flat_map(panel => Connector.all.map(connector => End { panel, connector }))
+  for near in ends.filter(end => moved.has(end.panel)) {
+    for far in ends {
+      if near != far and @middle_of(near) == @middle_of(far) { @join(near, far) }
+    }
+  }
+
+  moved
+}
+
+// Returns the middle of a connector's edge, in half panels.
+fn Crew.middle_of(self, end: End) -> (Int, Int) {
+  Pose { cell, top } = @poses[end.panel]
+  out = (Int(top) + Int(end.connector)) % 4
+  (2 * cell.x + [0, 1, 0, -1][out], 2 * cell.y + [-1, 0, 1, 0][out])
+}
+
+// Returns the panels that cables join to the anchor.
+pub fn Crew.connected(self) -> List<Serial> {
+  var found: List<Serial> = [@anchor else return []]
+  for _ in @names {
+    for near, far in @cables {
+      if found.has(near.panel) { found.push_unique(far.panel) }
+    }
+  }
+
+  found
+}
+
+// Returns where a panel really hangs, as seen from another.
+pub fn Crew.seen_from(self, anchor: Serial, panel: Serial) -> Pose {
+  (from, pose) = (@poses[anchor], @poses[panel])
+  (x, y) = (pose.cell.x - from.cell.x, pose.cell.y - from.cell.y)
+  cell = match from.top {
+    :up => Cell { x, y }
+    :right => Cell { x: y, y: -x }
+    :down => Cell { x: -x, y: -y }
+    :left => Cell { x: -y, y: x }
+  }
+
+  Pose { cell, top: Heading.all[(4 + Int(pose.top) - Int(from.top)) % 4] }
+}
