@@ -28,7 +28,27 @@ pub data Contact { near: Connector, far: End, pose: Pose }
 pub data Entry { panel: Serial, pose: Pose, upstream: Contact?, contacts: List<Contact> }
 
 // The entries of a panel and of all that got their coordinates through it, with bounds around them.
-pub data Findings { bounds: Bounds, entries: List<Frozen<Entry>> }
+pub type Findings { pub readonly bounds: Bounds, pub readonly entries: List<Frozen<Entry>> }
+  claim every entry in @entries { @bounds.has(entry.pose.cell) }
+
+  // The bounds are no larger than they need be, since there's a panel on each of their edges.
+  claim any entry in @entries { entry.pose.cell.x == @bounds.left }
+  claim any entry in @entries { entry.pose.cell.y == @bounds.top }
+  claim any entry in @entries { entry.pose.cell.x == @bounds.right }
+  claim any entry in @entries { entry.pose.cell.y == @bounds.bottom }
+
+pub fn Findings.new(take entry: Entry) -> Findings {
+  claim result.entries == [Frozen.of(entry)]
+
+  Findings { bounds: Bounds.around(entry.pose.cell), entries: [Frozen.of(entry)] }
+}
+
+pub fn Findings.add(edit self, other: Findings) {
+  claim @entries == old @entries + other.entries
+
+  @bounds = @bounds.union(other.bounds)
+  @entries.extend(other.entries)
+}
 
 // A message describes its sender's state, so it does no harm when it's repeated.
 pub type Message =

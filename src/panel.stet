@@ -231,14 +231,31 @@ fn Panel.gather(edit self) {
   if @is_anchor { @light(outline) }
 }
 
+spec fn Work.is_own_entry(self, entry: Entry, panel: Serial) -> Bool {
+  entry.panel == panel
+    and entry.pose == @fix.pose
+    and entry.upstream == @upstream
+    and entry.contacts == @heard.filter_map(heard => heard?.contact)
+}
+
+spec fn reported_entries(heard: Heard?) -> [Frozen<Entry>] {
+  if heard is some(Heard { findings: some(findings), .. }) { findings.entries } else { [] }
+}
+
 fn Work.sum_up(self, panel: Serial) -> Findings {
+  // The panel's own entry comes first, and then all that its neighbors reported, once each.
+  claim @is_own_entry(result.entries[0].value, panel)
+  claim result.entries[1..] == @heard.flat_map(heard => reported_entries(heard))
+
   contacts = @heard.filter_map(heard => heard?.contact)
   entry = Entry { panel, pose: @fix.pose, upstream: @upstream, contacts }
-  var findings = Findings { bounds: Bounds.around(@fix.pose.cell), entries: [Frozen.of(entry)] }
-  for heard in @heard {
+  var findings = Findings(entry)
+  spec own = findings.entries
+  for index, heard in @heard {
+    invariant findings.entries == own + @heard[..index].flat_map(each => reported_entries(each))
+
     some(Heard { findings: some(downstream), .. }) = heard else continue
-    findings.bounds = findings.bounds.union(downstream.bounds)
-    findings.entries.extend(downstream.entries)
+    findings.add(downstream.value)
   }
 
   findings

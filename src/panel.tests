@@ -11,6 +11,10 @@ fn outline(number: Int, right: Int) -> Outline {
   Outline { survey: survey(number), bounds: Bounds { left: 0, top: 0, right, bottom: 0 } }
 }
 
+fn findings_at(x: Serial) -> Findings {
+  Findings(Entry { panel: x, pose: fix(1, x).pose, upstream: none, contacts: [] })
+}
+
 fn offer_from_left(number: Int, x: Int) -> Message {
   :placed(End { panel: 0, connector: :right }, fix(number, x))
 }
@@ -29,7 +33,8 @@ test "a panel passes coordinates on, and reports only when it has heard from eve
   panel.receive(:left, offer_from_left(1, 0))
   expect panel.tick() == [(:right, :placed(End { panel: 1, connector: :right }, fix(1, 1)))]
 
-  beyond = Findings { bounds: Bounds { left: 2, top: 0, right: 5, bottom: 0 }, entries: [] }
+  var beyond = findings_at(2)
+  beyond.add(findings_at(5))
   panel.receive(:right, :gathered(End { panel: 2, connector: :left }, fix(1, 2), Frozen.of(beyond)))
   expect panel.tick() is [_, (:left, :gathered(_, _, findings))]
     and findings.bounds == Bounds { left: 1, top: 0, right: 5, bottom: 0 }
