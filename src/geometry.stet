@@ -87,5 +87,11 @@ pub fn Bounds.union(self, other: Bounds) -> Bounds {
 pub fn Bounds.columns(self) -> Int { @right - @left + 1 }
 pub fn Bounds.rows(self) -> Int { @bottom - @top + 1 }
 
+// The columns and rows count all the cells inside the bounds, and no others.
+pub proof fn columns_and_rows_fit(bounds: Bounds, cell: Cell) {
+  claim bounds.has(cell)
+    == (0 <= cell.x - bounds.left < bounds.columns() and 0 <= cell.y - bounds.top < bounds.rows())
+}
+
 // Returns the cell's column and row, counted from the top left corner.
 pub fn Bounds.offset_of(self, cell: Cell) -> Cell { Cell { x: cell.x - @left, y: cell.y - @top } }

@@ -24,6 +24,13 @@ pub type View { pub readonly fix: Fix, pub readonly outline: Outline }
   claim @fix.survey == @outline.survey
 
 pub fn View.position(self, pixel: Pixel, resolution: Resolution) -> Pixel {
+  // So all that pixels.stet proves holds for a view's own pose and outline.
+  claim result == pixels.position(pixel, @fix.pose, @outline.bounds, resolution)
+  claim if pixels.is_on_panel(pixel, resolution) and @outline.bounds.has(@fix.pose.cell) {
+    0 <= result.x < @outline.bounds.columns() * resolution
+      and 0 <= result.y < @outline.bounds.rows() * resolution
+  }
+
   pixels.position(pixel, @fix.pose, @outline.bounds, resolution)
 }
 

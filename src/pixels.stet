@@ -1,5 +1,5 @@
 // Maps a panel's own pixels to positions in the shared picture.
-import ./geometry { Bounds, Connector, Heading, Pose, touch }
+import ./geometry { Bounds, Connector, Heading, Pose, origin, touch }
 
 // The number of pixels along a panel's edge.
 pub type Resolution = Int where it >= 1
@@ -7,7 +7,7 @@ pub type Resolution = Int where it >= 1
 // A pixel of a panel or of the picture, counted from its top left corner.
 pub data Pixel { x: Int, y: Int }
 
-spec fn is_on_panel(pixel: Pixel, resolution: Int) -> Bool {
+pub spec fn is_on_panel(pixel: Pixel, resolution: Int) -> Bool {
   0 <= pixel.x < resolution and 0 <= pixel.y < resolution
 }
 
@@ -24,6 +24,12 @@ fn turned(pixel: Pixel, top: Heading, resolution: Resolution) -> Pixel {
 
 // Returns the position that a panel's pixel shows, in a picture that fills `bounds`.
 pub fn position(pixel: Pixel, pose: Pose, bounds: Bounds, resolution: Resolution) -> Pixel {
+  // A panel shows only the square of the picture that it hangs in.
+  claim if is_on_panel(pixel, resolution) {
+    0 <= result.x - (pose.cell.x - bounds.left) * resolution < resolution
+      and 0 <= result.y - (pose.cell.y - bounds.top) * resolution < resolution
+  }
+
   offset = bounds.offset_of(pose.cell)
   inner = turned(pixel, pose.top, resolution)
   Pixel { x: offset.x * resolution + inner.x, y: offset.y * resolution + inner.y }
@@ -83,6 +89,23 @@ pub proof fn the_picture_is_seamless(
     position(a, here, bounds, resolution),
     here.heading_of(near),
     position(b, there, bounds, resolution),
+  )
+}
+
+// Within a panel too, a step toward an edge is a step in the picture the way that the edge points.
+pub proof fn no_panel_is_scrambled(
+  a: Pixel,
+  b: Pixel,
+  toward: Connector,
+  pose: Pose,
+  bounds: Bounds,
+  resolution: Resolution,
+) {
+  require is_next(a, origin.heading_of(toward), b)
+  claim is_next(
+    position(a, pose, bounds, resolution),
+    pose.heading_of(toward),
+    position(b, pose, bounds, resolution),
   )
 }
 
