@@ -8,8 +8,27 @@ pub data Cable { near: End, near_pose: Pose, far: End, far_pose: Pose }
 // Where this cable says that its far panel is.
 pub fn Cable.implied_pose(self) -> Pose { @near_pose.across(@near.connector, @far.connector) }
 
+pub spec fn Cable.agrees(self) -> Bool {
+  touch(@near_pose, @near.connector, @far_pose, @far.connector)
+}
+
+// Whether the cable's near end ranks first, and the panel there reported it with just these poses.
+pub spec fn is_reported(cable: Cable, entries: [Frozen<Entry>]) -> Bool {
+  cable.near.rank() < cable.far.rank() and any entry in entries {
+    entry.panel == cable.near.panel
+      and entry.pose == cable.near_pose
+      and entry.contacts.has(Contact {
+        near: cable.near.connector,
+        far: cable.far,
+        pose: cable.far_pose,
+      })
+  }
+}
+
 // Returns each cable once, though the panels at both ends report it.
 pub fn cables(entries: [Frozen<Entry>]) -> List<Cable> {
+  claim every cable: Cable { result.has(cable) == is_reported(cable, entries) }
+
   entries
     .flat_map(entry => entry.contacts.map(contact => cable_of(entry.value, contact)))
     .filter(cable => cable.near.rank() < cable.far.rank())
@@ -24,9 +43,7 @@ fn cable_of(entry: Entry, contact: Contact) -> Cable {
 // Returns the cables whose ends don't touch. Each of them closes a loop that disagrees.
 pub fn contradictions(surveyed: [Cable]) -> List<Cable> {
   claim every cable: Cable {
-    result.has(cable)
-      == (surveyed.has(cable)
-        and not touch(cable.near_pose, cable.near.connector, cable.far_pose, cable.far.connector))
+    result.has(cable) == (surveyed.has(cable) and not cable.agrees())
   }
 
   surveyed.filter(cable => cable.implied_pose() != cable.far_pose)
@@ -38,6 +55,12 @@ pub data Placement { panel: Serial, pose: Pose }
 pub type Layout = Map<Cell, List<Placement>>
 
 pub fn placements(entries: [Frozen<Entry>]) -> List<Placement> {
+  // No panel is dropped, repeated or moved.
+  claim is_permutation(result, entries.map(entry => Placement {
+    panel: entry.panel,
+    pose: entry.pose,
+  }))
+
   entries
     .map(entry => Placement { panel: entry.panel, pose: entry.pose })
     .sorted_by(placed => placed.panel)
@@ -59,5 +82,9 @@ pub fn overlaps(placed: [Placement]) -> Layout {
     group.size >= 2 and group == placed.filter(placement => placement.pose.cell == cell)
   }
 
-  layout(placed).filter((_, group) => group.size >= 2)
+  claim result.is_empty() == every cell: Cell { placed.count(each => each.pose.cell == cell) <= 1 }
+
+  crowded = layout(placed).filter((_, group) => group.size >= 2)
+  prove crowded.is_empty() or placed.count(each => each.pose.cell == crowded.keys()[0]) >= 2
+  crowded
 }

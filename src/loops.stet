@@ -12,6 +12,10 @@ pub type Wiring {
 }
 
 pub fn Wiring.new(entries: [Frozen<Entry>]) -> Wiring {
+  claim every cable: Cable {
+    result.cables.has(cable) == faults.is_reported(cable, entries)
+  }
+
   cables = faults.cables(entries)
   var far_ends = Map<End, End>(), upstream = Map<Serial, End>()
   for cable in cables {
@@ -51,6 +55,8 @@ fn Wiring.path_to_anchor(self, start: Serial) -> List<End> {
 // Returns the cables to check first: those on a loop that disagrees, unless they're also on a ring
 // of four panels that agrees. It's only a hint, since two mistakes on one ring can cancel out.
 pub fn Wiring.suspects(self) -> List<Cable> {
+  claim if every cable in @cables { cable.agrees() } { result.is_empty() }
+
   var on_bad_loop = Set<End>()
   for cable in faults.contradictions(@cables) { on_bad_loop.extend(@loop_closed_by(cable)) }
 

@@ -26,6 +26,8 @@ table exit_code(verdict: Verdict) -> u8 {
 }
 
 fn main() -> u8 {
+  claim every session.run returned found { (result == 0) == (found == :sound) }
+
   options = cli.read<Options>("tiles") catch e { return cli.report(e) }
   input = io.reader_or_stdin(options.file?.path()).read_all() catch e {
     return io.report(2, "tiles: {e}")

@@ -8,6 +8,10 @@ pub data End { panel: Serial, connector: Connector }
 
 pub fn End.rank(self) -> (Int, Int) { (@panel, Int(@connector)) }
 
+pub proof fn one_end_ranks_first(a: End, b: End) {
+  claim a == b or a.rank() < b.rank() or b.rank() < a.rank()
+}
+
 // Names one attempt to map the wall. A greater survey replaces a lesser one. The anchor's serial
 // number keeps two surveys apart if an old anchor and a new one pick the same number.
 pub data Survey { number: Int, anchor: Serial }

@@ -157,6 +157,8 @@ pub fn Network.is_settled(self) -> Bool {
 
 // Runs until the wall has settled. Returns false if it hasn't after `max_ticks`.
 pub fn Network.settle(edit self, max_ticks: Int) -> Bool {
+  claim result == @is_settled()
+
   for _ in 0..max_ticks {
     if @is_settled() { return true }
     @tick()

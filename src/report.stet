@@ -3,12 +3,37 @@ import ./drawing
 import ./faults { Cable, Placement }
 import ./geometry { Bounds, Cell, Pose }
 import ./loops { Wiring }
-import ./messages { End, Serial }
+import ./messages { End, Entry, Serial }
 import ./pixels { Resolution }
 import ./wall { Wall }
 
+// Whether the anchor's findings have no loop that disagrees, no overlap and no panel missing.
+pub spec fn is_sound(wall: Wall) -> Bool {
+  anchor = wall.network.anchor else return false
+  findings = wall.network.panels[anchor].findings() else return false
+  cables_agree(findings.entries) and lie_apart(findings.entries) and cover(findings.entries, wall)
+}
+
+spec fn cables_agree(entries: [Frozen<Entry>]) -> Bool {
+  every cable: Cable {
+    if faults.is_reported(cable, entries) { cable.agrees() }
+  }
+}
+
+spec fn lie_apart(entries: [Frozen<Entry>]) -> Bool {
+  every cell: Cell { entries.count(entry => entry.pose.cell == cell) <= 1 }
+}
+
+spec fn cover(entries: [Frozen<Entry>], wall: Wall) -> Bool {
+  every panel, _ in wall.poses {
+    any entry in entries { entry.panel == panel }
+  }
+}
+
 // Returns true if all the panels form one picture, with no faults.
 pub fn print_report(wall: Wall, resolution: Resolution, print: fn(Str)) -> Bool {
+  claim result == is_sound(wall)
+
   network = wall.network
   serial = network.anchor else {
     print("The wall has no anchor.")
@@ -40,6 +65,8 @@ pub fn print_report(wall: Wall, resolution: Resolution, print: fn(Str)) -> Bool 
 }
 
 fn contradiction_lines(wall: Wall, wiring: Wiring, bounds: Bounds) -> List<Text> {
+  claim result.is_empty() == every cable in wiring.cables { cable.agrees() }
+
   var lines = List<Text>()
   for cable in faults.contradictions(wiring.cables) {
     implied = pose_text(wall, cable.far.panel, cable.implied_pose(), bounds)
@@ -56,6 +83,8 @@ fn contradiction_lines(wall: Wall, wiring: Wiring, bounds: Bounds) -> List<Text>
 }
 
 fn overlap_lines(wall: Wall, placed: [Placement], bounds: Bounds) -> List<Text> {
+  claim result.is_empty() == every cell: Cell { placed.count(each => each.pose.cell == cell) <= 1 }
+
   faults.overlaps(placed).map((cell, group) => {
     "Overlap at {cell_text(cell, bounds)}: {names(wall, group.map(each => each.panel))}"
   })
@@ -63,6 +92,10 @@ fn overlap_lines(wall: Wall, placed: [Placement], bounds: Bounds) -> List<Text> 
 
 // No panel can know about these, so they come from the wall file.
 fn unreached_lines(wall: Wall, placed: [Placement]) -> List<Text> {
+  claim result.is_empty() == every panel, _ in wall.poses {
+    any each in placed { each.panel == panel }
+  }
+
   reached = Set.of(placed.map(each => each.panel))
   unreached = wall.poses.keys().filter(panel => not reached.has(panel)).sorted()
   if unreached.is_empty() { [] } else { ["Not connected to the anchor: {names(wall, unreached)}"] }

@@ -11,6 +11,8 @@ pub type Verdict = sound | faulty | unsettled
 
 // Returns the verdict on the wall as the file leaves it.
 pub fn run(text: Str, settings: Settings, print: fn(Str)) -> Verdict {
+  claim if succeeds { last show returned verdict and verdict == result }
+
   lines = script.parse(text)
   rehearse(lines, settings.conditions)
 
@@ -44,6 +46,9 @@ fn act(edit wall: Wall, action: Action, line_number: Int) {
 }
 
 fn show(edit wall: Wall, settings: Settings, print: fn(Str)) -> Verdict {
+  claim (result == :unsettled) == not wall.network.is_settled()
+  claim (result == :sound) == (wall.network.is_settled() and report.is_sound(wall))
+
   if not wall.network.settle(settings.max_ticks) {
     print("The wall hasn't settled by tick {wall.network.now}. Lower the loss or raise --ticks.")
     return :unsettled
