@@ -113,6 +113,23 @@ pub fn Crew.connected(self) -> List<Serial> {
   found
 }
 
+// Follows every cable from the anchor, with no survey. Returns where that puts each panel, or none
+// if a loop disagrees.
+pub fn Crew.cabled_cells(self) -> Map<Serial, Cell>? {
+  var places = Map<Serial, (Int, Int, Int)>()  // x, y and quarter turns
+  if @anchor is some(anchor) { places[anchor] = (0, 0, 0) }
+  for _ in @names {
+    for near, far in @cables {
+      (x, y, turns) = places.get(near.panel) else continue
+      out = (turns + Int(near.connector)) % 4
+      place = (x + [0, 1, 0, -1][out], y + [-1, 0, 1, 0][out], (out + 6 - Int(far.connector)) % 4)
+      if places.get_or_insert(far.panel, place) != place { return none }
+    }
+  }
+
+  Map.of_pairs(places.map((panel, place) => (panel, Cell { x: place.0, y: place.1 })))
+}
+
 // Returns where a panel really hangs, as seen from another.
 pub fn Crew.seen_from(self, anchor: Serial, panel: Serial) -> Pose {
   (from, pose) = (@poses[anchor], @poses[panel])

@@ -1,6 +1,7 @@
+import random
 import ./faults
 import ./geometry { Heading }
-import ./model { perfect, pose, settled_entries }
+import ./model { perfect, pose, random_rig, settled_entries }
 
 test "the picture is the same however the other panels are turned" {
   var wall = Wall(perfect), lines = List<Text>()
@@ -28,6 +29,29 @@ test "the picture is the same however the other panels are turned" {
     `|a b c |d e f |`,
     `+------+------+`,
   ]
+}
+
+test "any wall shows the one pattern, wherever it has a panel" (seed: Int) {
+  var rng = random.new(seed), lines = List<Text>()
+  size = 1 + rng.below(6)
+  var rig = random_rig(edit rng, 9)
+  layout = faults.layout(faults.placements(settled_entries(edit rig.wall)))
+  cells = rig.crew.connected().map(panel => rig.crew.seen_from(0, panel).cell)
+  bounds = model.bounds_of(cells)
+  print_picture(rig.wall, layout, bounds, size, line => lines.push(line))
+
+  (width, height) = (bounds.columns() * size, bounds.rows() * size)
+  var expected = List<Text>()
+  for y in 0..height {
+    row: List<Text> = List.filled_by(width, x => {
+      cell = Cell { x: bounds.left + x / size, y: bounds.top + y / size }
+      if cells.has(cell) { pattern(Pixel { x, y }, width, height) } else { "  " }
+    })
+
+    expected.push(row.join(""))
+  }
+
+  expect lines.filter(line => line.starts_with("|")).map(line => line.replace("|", "")) == expected
 }
 
 test "a gap is left empty, and long names stay in their columns" {

@@ -4,21 +4,9 @@ import ./geometry { Connector }
 import ./model { perfect, pose, random_cable, random_rig, settled_entries }
 import ./wall { Socket, Wall }
 
-// A model that needs no survey: it follows every cable from the anchor, and says whether the panels
-// can lie flat. A panel's place is (x, y, quarter turns).
 fn can_lie_flat(crew: Crew) -> Bool {
-  var places = Map<Serial, (Int, Int, Int)>()
-  places[0] = (0, 0, 0)
-  for _ in crew.names {
-    for near, far in crew.cables {
-      (x, y, turns) = places.get(near.panel) else continue
-      out = (turns + Int(near.connector)) % 4
-      place = (x + [0, 1, 0, -1][out], y + [-1, 0, 1, 0][out], (out + 6 - Int(far.connector)) % 4)
-      if places.get_or_insert(far.panel, place) != place { return false }
-    }
-  }
-
-  Set.of(places.map((_, place) => (place.0, place.1))).size == places.size
+  cells = crew.cabled_cells() else return false
+  Set.of(cells.values()).size == cells.size
 }
 
 fn has_faults(entries: [Frozen<Entry>]) -> Bool {

@@ -39,6 +39,15 @@ test "panels that are cut off are listed, but not those that were removed" with 
   })
 }
 
+test "an overlap alone is a fault, and so is a contradiction alone" with scenarios {
+  with_tool(() => {
+    curled = "row A^ B^ . E^\nrow C^ D^\ncable C.top E.bottom"
+    expect_report(curled, 1, "+\n\nOverlap at (0,0): A E\n")
+    expect_report(curled, 1, "\n0  A^+E^  B^\n")
+    expect_report("row A^\ncable A.left A.right", 1, "+\n\nContradiction: A.right-A.left ")
+  })
+}
+
 test "a missing cable is no fault if there's a way around it" with scenarios {
   with_tool(
     () => expect_report("row A^ B^\nrow C^ D^\nunplug A.right", 0, "0  A^  B^\n1  C^  D^\n")
@@ -69,6 +78,36 @@ test "the slowest cables give the same picture" with scenarios {
     expect outcome.stdout.cut_text("\n\n").1 == stage_output.cut_text("\n\n").1
     expect run_command("stage --delay 1001").exit_code == 2
   })
+}
+
+test "the same file and options give the same output, and each option counts" with scenarios {
+  with_tool(() => {
+    options = "stage --loss 50 --delay 9 --seed 7 --pixels 2"
+    outcome = run_command(options)
+    expect outcome.exit_code == 0 and run_command(options) == outcome
+    for number in ["50", "9", "7", "2"] {
+      other = run_command(options.replace(number, "3"))
+      expect other.exit_code == 0 and other.stdout != outcome.stdout
+    }
+  })
+}
+
+test "a mistake after a show is explained, and nothing is drawn" with scenarios {
+  keywords = "row, hang, remove, swap, turn, reboot, anchor, cable, unplug, loss, wait, show"
+  mistakes: List<(Text, Text)> = [
+    ("hang A^ 5 5", "A is already on the wall"),
+    ("hang C^ 1 0", "B already hangs in that place"),
+    ("swap A A", "a swap needs two different panels"),
+    ("cable A.top A.top", "a cable needs two different connectors"),
+    ("unplug A.top", "A.top has no cable"),
+    ("dim A", "expected one of {keywords}, but found \"dim\""),
+  ]
+  with_tool(
+    () => for (line, reason) in mistakes {
+      expect run_command("", input: "row A^ B^\nshow\n{line}")
+        == CommandResult { exit_code: 2, stderr: "tiles: line 3: {reason}\n" }
+    }
+  )
 }
 
 test "bad input is refused before anything is drawn" with scenarios {

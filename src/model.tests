@@ -84,6 +84,12 @@ pub fn settled_entries(edit wall: Wall) -> List<Frozen<Entry>> {
   findings.entries
 }
 
+pub fn bounds_of(cells: [Cell]) -> Bounds {
+  xs = cells.map(cell => cell.x).sorted()
+  ys = cells.map(cell => cell.y).sorted()
+  Bounds { left: xs[0], top: ys[0], right: xs[xs.size - 1], bottom: ys[ys.size - 1] }
+}
+
 // Checks every panel and pixel of a correctly cabled wall that has settled.
 pub fn Rig.expect_true_map(self) {
   Rig { wall, crew } = self
@@ -94,9 +100,7 @@ pub fn Rig.expect_true_map(self) {
 
   anchor = crew.anchor else return
   poses = reached.map(serial => crew.seen_from(anchor, serial))
-  xs = poses.map(each => each.cell.x).sorted()
-  ys = poses.map(each => each.cell.y).sorted()
-  bounds = Bounds { left: xs[0], top: ys[0], right: xs[xs.size - 1], bottom: ys[ys.size - 1] }
+  bounds = bounds_of(poses.map(each => each.cell))
   var positions = Set<Pixel>()
   for index, serial in reached {
     view = wall.network.panels[serial].view else panic("a lit panel has a view")

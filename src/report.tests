@@ -1,0 +1,78 @@
+import random
+import ./crew { Crew }
+import ./geometry { Connector }
+import ./model { Rig, enough_ticks, perfect, pose, random_cable, random_change, random_rig }
+import ./wall { Socket }
+
+fn Crew.list(self, panels: [Serial]) -> Text {
+  panels.sorted().map(panel => @names[panel]).join(" ")
+}
+
+fn Crew.expected_overlaps(self, cells: Map<Serial, Cell>) -> List<Text> {
+  left = cells.map((_, cell) => cell.x).sorted()[0]
+  top = cells.map((_, cell) => cell.y).sorted()[0]
+  cells.keys()
+    .group_by(panel => cells[panel])
+    .filter((_, panels) => panels.size > 1)
+    .map((cell, panels) => "Overlap at ({cell.x - left},{cell.y - top}): {@list(panels)}")
+}
+
+fn Crew.expected_cut_off(self) -> List<Text> {
+  reached = @connected()
+  cut_off = @poses.keys().filter(panel => not reached.has(panel))
+  if cut_off.is_empty() { [] } else { ["Not connected to the anchor: {@list(cut_off)}"] }
+}
+
+// Lets the wall settle, and compares what the crew is told with what the model knows.
+fn expect_true_report(edit rig: Rig) {
+  expect rig.wall.network.settle(enough_ticks)
+  var lines = List<Text>()
+  is_passed = print_report(rig.wall, 1, line => lines.push(line))
+  crew = rig.crew
+  if crew.anchor is none {
+    expect not is_passed and lines == ["The wall has no anchor."]
+    return
+  }
+
+  cut_off = crew.expected_cut_off()
+  expect lines.filter(line => line.starts_with("Not connected")) == cut_off
+  expect lines.has("No contradictions or overlaps.") == is_passed
+
+  has_contradiction = lines.any(line => line.starts_with("Contradiction: "))
+  cells = crew.cabled_cells() else {
+    // Where the panels land then depends on the messages' timing.
+    expect has_contradiction and not is_passed
+    return
+  }
+
+  overlaps = crew.expected_overlaps(cells)
+  expect not has_contradiction
+  expect lines.filter(line => line.starts_with("Overlap")).sorted() == overlaps.sorted()
+  expect lines.sum(line => line.count("!!")) == overlaps.size
+  expect is_passed == (overlaps.is_empty() and cut_off.is_empty())
+}
+
+test "the report is true of any wall, after changes at any moment" (seed: Int) {
+  var rng = random.new(seed)
+  var rig = random_rig(edit rng, 9)
+  for _ in 0..8 {
+    for _ in 0..2 {
+      rig.apply(if rng.chance(0.2) { random_cable(edit rng) } else { random_change(edit rng) })
+      for _ in 0..rng.below(60) { rig.wall.network.tick() }
+    }
+
+    expect_true_report(edit rig)
+  }
+}
+
+// A chain has no loop, so its only faults are overlaps, which random walls seldom have alone.
+test "the report is true of every chain of six panels" {
+  var rig = Rig { wall: Wall(perfect) }
+  for index in 0..6 { rig.apply(:hang("P{index}", pose(2 * index, 0, :up))) }
+  for index in 0..5 {
+    from = Socket { panel: "P{index}", connector: each(Connector.left, :top, :right) }
+    rig.apply(:cable(from, Socket { panel: "P{index + 1}", connector: :bottom }))
+  }
+
+  expect_true_report(edit rig)
+}
