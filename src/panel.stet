@@ -35,10 +35,10 @@ pub fn View.position(self, pixel: Pixel, resolution: Resolution) -> Pixel {
 }
 
 // What a neighbor has said in this survey. Only a downstream one has findings.
-type Heard { contact: Contact, findings: Frozen<Findings>? }
+pub data Heard { contact: Contact, findings: Frozen<Findings>? }
 
 // A panel's progress in one survey.
-type Work {
+pub data Work {
   fix: Fix,
   upstream: Contact?,
   heard: [Heard?; 4] = [none, none, none, none],
@@ -55,7 +55,7 @@ pub type Panel {
 
   // The greatest survey that it has heard of.
   pub readonly survey: Survey = Survey { number: 0, anchor: 0 },
-  work: Work? = none,
+  pub readonly work: Work? = none,
 
   // This stays until a later survey finishes, so that the wall doesn't blink.
   pub readonly view: View? = none,
@@ -64,6 +64,24 @@ pub type Panel {
 }
   claim if @work is some(work) { work.fix.survey == @survey }
   claim if @view is some(view) { view.fix.survey <= @survey }
+  claim if @work is some(work) {
+    is_grounded(work.fix, work.upstream, @serial, @is_anchor, @links)
+  }
+
+  // It hears only where it has a neighbor, and has findings only once it has heard from them all.
+  claim if @work is some(work) {
+    every index in 0..4 {
+      if work.heard[index] is some(heard) {
+        Int(heard.contact.near) == index and @links[index] is not none
+      } else {
+        @links[index] is none or work.findings is none
+      }
+    }
+  }
+
+  claim if @work is some(work) and work.findings is some(findings) {
+    work.sums_up_to(@serial, findings.entries)
+  }
 
   // A panel never goes back to an earlier survey, and gets coordinates at most once in each.
   claim every method { @survey >= old @survey }
@@ -71,8 +89,34 @@ pub type Panel {
     @survey > old @survey or @work is none or @work?.fix == (old @work)?.fix
   }
 
+  claim every method { stands_by(old self, self) }
+
   // Unless it loses power, it keeps its picture until a later survey gives it another.
   claim every method except [reboot] { keeps_picture(old @view, @view) }
+
+// The anchor is at the origin of its own survey, and any other panel touches its upstream.
+spec fn is_grounded(
+  fix: Fix,
+  upstream: Contact?,
+  serial: Serial,
+  is_anchor: Bool,
+  links: [Connector?; 4],
+) -> Bool {
+  contact = upstream else return is_anchor and fix.pose == origin and fix.survey.anchor == serial
+  not is_anchor
+    and links[Int(contact.near)] is some(far)
+    and geometry.touch(contact.pose, far, fix.pose, contact.near)
+}
+
+// For as long as a panel stays in a survey, it takes back nothing that it could have said there.
+pub spec fn stands_by(before: Panel, after: Panel) -> Bool {
+  if after.survey != before.survey { return after.survey > before.survey }
+  now = after.work else return true
+  before.work is some(then)
+    and now.fix == then.fix
+    and now.upstream == then.upstream
+    and (then.findings is none or now.findings == then.findings)
+}
 
 spec fn keeps_picture(before: View?, after: View?) -> Bool {
   shown = before else return true
@@ -95,13 +139,13 @@ pub fn Panel.findings(self) -> Frozen<Findings>? { (try @work).findings }
 pub fn Panel.sense(edit self, near: Connector, far: Connector?) {
   claim @phase() == :lost
 
-  @links[Int(near)] = far
   @leave_survey()
+  @links[Int(near)] = far
 }
 
 pub fn Panel.set_anchor(edit self, is_anchor: Bool) {
-  @is_anchor = is_anchor
   @leave_survey()
+  @is_anchor = is_anchor
 }
 
 // The survey's name is all that a panel keeps in flash. Without it, a panel that was moved could
@@ -196,6 +240,8 @@ fn Panel.message_for(self, near: Connector) -> Message? {
 
 // Starts a survey if the last one is void, or has stalled.
 fn Panel.lead(edit self) {
+  proved require @is_anchor
+
   if @phase() == :lit { return }
   if edit @work is some(work) {
     work.age += 1
@@ -212,15 +258,21 @@ fn Panel.leave_survey(edit self) {
 }
 
 fn Panel.join(edit self, survey: Survey, pose: Pose, upstream: Contact?) {
-  proved require survey > @survey
+  proved require survey > @survey,
+    is_grounded(Fix { survey, pose }, upstream, @serial, @is_anchor, @links)
 
   @survey = survey
   @work = Work { fix: Fix { survey, pose }, upstream }
   @ticks_to_speak = 0
 }
 
+// A neighbor says the same thing all through a survey, so the first copy is enough.
 fn Panel.hear(edit self, contact: Contact, take findings: Frozen<Findings>?) {
-  if edit @work is some(work) { work.heard[Int(contact.near)] = Heard { contact, findings } }
+  proved require @links[Int(contact.near)] is not none
+
+  edit work = @work else return
+  edit heard = work.heard[Int(contact.near)]
+  if heard is none { heard = Heard { contact, findings } }
 }
 
 // Sums up the panel's findings, once it has heard from every neighbor.
@@ -238,21 +290,22 @@ fn Panel.gather(edit self) {
   if @is_anchor { @light(outline) }
 }
 
-spec fn Work.is_own_entry(self, entry: Entry, panel: Serial) -> Bool {
-  entry.panel == panel
-    and entry.pose == @fix.pose
-    and entry.upstream == @upstream
-    and entry.contacts == @heard.filter_map(heard => heard?.contact)
+// The panel's own entry comes first, and then all that its neighbors reported, once each.
+pub spec fn Work.sums_up_to(self, panel: Serial, entries: [Frozen<Entry>]) -> Bool {
+  entries.first() is some(own)
+    and own.panel == panel
+    and own.pose == @fix.pose
+    and own.upstream == @upstream
+    and own.contacts == @heard.filter_map(heard => heard?.contact)
+    and entries[1..] == @heard.flat_map(heard => reported_entries(heard))
 }
 
-spec fn reported_entries(heard: Heard?) -> [Frozen<Entry>] {
+pub spec fn reported_entries(heard: Heard?) -> [Frozen<Entry>] {
   if heard is some(Heard { findings: some(findings), .. }) { findings.entries } else { [] }
 }
 
 fn Work.sum_up(self, panel: Serial) -> Findings {
-  // The panel's own entry comes first, and then all that its neighbors reported, once each.
-  claim @is_own_entry(result.entries[0].value, panel)
-  claim result.entries[1..] == @heard.flat_map(heard => reported_entries(heard))
+  claim @sums_up_to(panel, result.entries)
 
   contacts = @heard.filter_map(heard => heard?.contact)
   entry = Entry { panel, pose: @fix.pose, upstream: @upstream, contacts }
