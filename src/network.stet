@@ -1,5 +1,6 @@
 // Simulates the cables, which lose, delay and reorder messages. It doesn't know where panels hang.
 import random
+import ./agreement { is_gathered, is_truthful, remembers_truly }
 import ./messages { End, Message, Serial }
 import ./panel { Panel }
 
@@ -44,10 +45,25 @@ pub type Network {
     }
   }
 
-  // No message outlives its cable.
+  // No message outlives its cable, and each is true of the panel at the other end.
   claim every _, packets in @in_flight {
-    every packet in packets { @cables.has(packet.to) }
+    every packet in packets { packet.is_true(@cables, @panels) }
   }
+
+  // So what a panel remembers of its neighbors is true too, and so is its outline.
+  claim every near: End {
+    if @cables.get(near) is some(far) {
+      remembers_truly(@panels[near.panel], near.connector, @panels[far.panel], far)
+    }
+  }
+
+  claim every panel in @panels {
+    if panel.view is some(view) { is_gathered(view.outline, @panels) }
+  }
+
+spec fn Packet.is_true(self, cables: Map<End, End>, panels: [Panel]) -> Bool {
+  cables.get(@to) is some(sender) and is_truthful(@message, sender, panels)
+}
 
 pub fn Network.new(conditions: Conditions) -> Network {
   Network {
@@ -122,17 +138,32 @@ pub fn Network.tick(edit self) {
   @now += 1
   if @in_flight.swap_remove(@now) is some(arrivals) {
     for packet in arrivals {
-      @panels[packet.to.panel].receive(packet.to.connector, packet.message)
+      invariant every each in arrivals { each.is_true(@cables, @panels) }
+
+      @deliver(packet)
     }
   }
 
-  for panel in 0..@panels.size {
-    outgoing = @panels[panel].tick()
-    for (connector, message) in take outgoing { @send(End { panel, connector }, message) }
+  for panel in 0..@panels.size { @tick_panel(panel) }
+}
+
+fn Network.deliver(edit self, packet: Packet) {
+  proved require packet.is_true(@cables, @panels)
+  claim every other: Packet {
+    if other.is_true(old @cables, old @panels) { other.is_true(@cables, @panels) }
   }
+
+  @panels[packet.to.panel].receive(packet.to.connector, packet.message)
+}
+
+fn Network.tick_panel(edit self, panel: Serial) {
+  outgoing = @panels[panel].tick()
+  for (connector, message) in take outgoing { @send(End { panel, connector }, message) }
 }
 
 fn Network.send(edit self, from: End, take message: Message) {
+  proved require is_truthful(message, from, @panels)
+
   @sent += 1
   if @rng.below(100) < @loss {
     @lost += 1

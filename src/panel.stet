@@ -210,6 +210,15 @@ pub fn Panel.tick(edit self) -> List<(Connector, Message)> {
       and @findings()?.bounds == view.outline.bounds
   }
 
+  // Time alone tells it nothing of its neighbors.
+  claim if @work is some(work) {
+    if @survey == old @survey {
+      (old @work)?.heard == work.heard
+    } else {
+      work.upstream is none and work.heard == [none, none, none, none]
+    }
+  }
+
   if @is_anchor { @lead() }
   @gather()
   if @ticks_to_speak > 0 {
@@ -277,6 +286,8 @@ fn Panel.hear(edit self, contact: Contact, take findings: Frozen<Findings>?) {
 
 // Sums up the panel's findings, once it has heard from every neighbor.
 fn Panel.gather(edit self) {
+  claim @survey == old @survey and @work?.heard == (old @work)?.heard
+
   edit work = @work else return
   if work.findings is not none { return }
   for index, link in @links {
