@@ -58,6 +58,34 @@ pub proof fn across_finds_the_real_pose(here: Pose, near: Connector, there: Pose
   claim here.across(near, far) == there
 }
 
+// Whether `seen` is the pose `real`, measured from `anchor` with the anchor's top as up.
+pub spec fn is_seen_from(anchor: Pose, real: Pose, seen: Pose) -> Bool {
+  (x, y) = (real.cell.x - anchor.cell.x, real.cell.y - anchor.cell.y)
+  is_in_place = match anchor.top {
+    :up => seen.cell.x == x and seen.cell.y == y
+    :right => seen.cell.x == y and seen.cell.y == -x
+    :down => seen.cell.x == -x and seen.cell.y == -y
+    :left => seen.cell.x == -y and seen.cell.y == x
+  }
+
+  is_in_place and (Int(anchor.top) + Int(seen.top)) % 4 == Int(real.top)
+}
+
+// The same goes for poses that are measured from an anchor, however that hangs.
+pub proof fn touching_looks_the_same(
+  anchor: Pose,
+  here: Pose,
+  seen_here: Pose,
+  near: Connector,
+  there: Pose,
+  seen_there: Pose,
+  far: Connector,
+) {
+  require touch(here, near, there, far), touch(seen_here, near, seen_there, far)
+  require is_seen_from(anchor, here, seen_here)
+  claim is_seen_from(anchor, there, seen_there)
+}
+
 // A rectangle of cells, which includes all four of its limits.
 pub data Bounds { left: Int, top: Int, right: Int, bottom: Int }
 

@@ -14,6 +14,9 @@ pub data Conditions { seed: Int, loss: Percent, max_delay: Delay }
 
 type Packet { to: End, message: Message }
 
+// Only proofs keep this. It's greater for a panel than for the one that gave it its coordinates.
+pub spec data Depth { hops: Int }
+
 pub type Network {
   pub readonly panels: List<Panel> = [],  // by serial number
   pub readonly anchor: Serial? = none,
@@ -25,6 +28,7 @@ pub type Network {
   pub readonly now: Int = 0,
   pub readonly sent: Int = 0,
   pub readonly lost: Int = 0,
+  pub readonly depths: ProofOnly<List<Depth>> = proof_only([]),  // by serial number
 }
   // Only the panel that the crew chose takes itself for the anchor.
   claim if @anchor is some(anchor) { anchor < @panels.size }
@@ -61,6 +65,16 @@ pub type Network {
     if panel.view is some(view) { is_gathered(view.outline, @panels) }
   }
 
+  // Going upstream never leads around in a circle.
+  claim @depths.size == @panels.size and every depth in @depths { depth.hops >= 0 }
+  claim every near: End {
+    if @cables.get(near) is some(far)
+        and @panels[near.panel].work?.upstream?.near == near.connector
+        and @panels[near.panel].survey == @panels[far.panel].survey {
+      @depths[far.panel].hops < @depths[near.panel].hops
+    }
+  }
+
 spec fn Packet.is_true(self, cables: Map<End, End>, panels: [Panel]) -> Bool {
   cables.get(@to) is some(sender) and is_truthful(@message, sender, panels)
 }
@@ -77,6 +91,7 @@ pub fn Network.new(conditions: Conditions) -> Network {
 pub fn Network.add_panel(edit self) -> Serial {
   serial = @panels.size
   @panels.push(Panel(serial, is_anchor: serial == 0))
+  @depths = proof_only(@depths + [Depth { hops: 0 }])
   if serial == 0 { @anchor = serial }
   serial
 }
@@ -153,7 +168,11 @@ fn Network.deliver(edit self, packet: Packet) {
     if other.is_true(old @cables, old @panels) { other.is_true(@cables, @panels) }
   }
 
-  @panels[packet.to.panel].receive(packet.to.connector, packet.message)
+  panel = packet.to.panel
+  spec is_news = packet.message.survey() > @panels[panel].survey
+  spec below_sender = Depth { hops: @depths[@cables[packet.to].panel].hops + 1 }
+  @depths = proof_only(if is_news { @depths.with_item_at(panel, below_sender) } else { @depths })
+  @panels[panel].receive(packet.to.connector, packet.message)
 }
 
 fn Network.tick_panel(edit self, panel: Serial) {

@@ -64,6 +64,7 @@ pub type Panel {
 }
   claim if @work is some(work) { work.fix.survey == @survey }
   claim if @view is some(view) { view.fix.survey <= @survey }
+  claim if @work is some(work) and @view?.fix.survey == @survey { @view?.fix == work.fix }
   claim if @work is some(work) {
     is_grounded(work.fix, work.upstream, @serial, @is_anchor, @links)
   }
