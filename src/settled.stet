@@ -47,7 +47,7 @@ pub proof fn every_connected_panel_is_mapped(
   }
 }
 
-proof fn neighbor_is_mapped(network: Network, anchor: Serial, near: End) {
+pub proof fn neighbor_is_mapped(network: Network, anchor: Serial, near: End) {
   require is_mapped(network, anchor, near.panel), network.cables.has(near)
   claim is_mapped(network, anchor, network.cables[near].panel)
 }
