@@ -3,6 +3,7 @@
 import ./geometry { Cell, Connector, Heading, Pose }
 import ./messages { End, Serial }
 import ./network { Conditions, Network }
+import ./settled
 
 pub type Wall {
   pub network: Network,
@@ -10,6 +11,15 @@ pub type Wall {
   pub readonly poses: Map<Serial, Pose> = Map(),
   occupants: Map<Cell, Serial> = Map(),
 }
+  // No two panels hang in one place.
+  claim every panel: Serial {
+    if @poses.get(panel) is some(pose) { @occupants.get(pose.cell) == panel }
+  }
+  claim every cell: Cell {
+    if @occupants.get(cell) is some(panel) { @poses.get(panel)?.cell == cell }
+  }
+
+pub spec fn Wall.is_cabled_correctly(self) -> Bool { settled.is_cabled_correctly(@network, @poses) }
 
 // A connector on a named panel.
 pub data Socket { panel: Text, connector: Connector }
@@ -53,6 +63,11 @@ pub fn Wall.new(conditions: Conditions) -> Wall { Wall { network: Network(condit
 pub fn Wall.name_of(self, panel: Serial) -> Str { @names.key_at(panel) }
 
 pub fn Wall.apply(edit self, action: Action) {
+  // Only a `cable` line can miscable a wall.
+  claim if (old self).is_cabled_correctly() and action is not :cable(_, _) {
+    @is_cabled_correctly()
+  }
+
   match action {
     :hang(name, pose) => @hang(name, pose)
     :remove(name) => @remove(@find(name))
@@ -96,6 +111,12 @@ fn Wall.remove(edit self, panel: Serial) {
 
 // Each panel stays the same way up.
 fn Wall.swap(edit self, first: Serial, second: Serial) {
+  claim if succeeds {
+    @poses.get(first) == Pose { cell: (old @poses)[second].cell, top: (old @poses)[first].top }
+      and @poses.get(second)
+        == Pose { cell: (old @poses)[first].cell, top: (old @poses)[second].top }
+  }
+
   if first == second { fail Refusal.same_panel }
 
   first_pose = @take_down(first)
@@ -105,23 +126,56 @@ fn Wall.swap(edit self, first: Serial, second: Serial) {
 }
 
 fn Wall.turn(edit self, panel: Serial, top: Heading) {
+  claim @poses.get(panel) == Pose { cell: (old @poses)[panel].cell, top }
+
   pose = @take_down(panel)
   @put_up(panel, Pose { ..pose, top })
 }
 
 // Returns where the panel hung.
 fn Wall.take_down(edit self, panel: Serial) -> Pose {
+  // It loses power and all its cables.
+  claim @network.panels[panel].view is none
+  claim every end: End {
+    if end.panel == panel { not @network.cables.has(end) }
+  }
+
+  claim result == (old @poses).get(panel)
+  claim every other: Serial {
+    @poses.get(other) == if other == panel { none } else { (old @poses).get(other) }
+  }
+
+  claim if (old self).is_cabled_correctly() { @is_cabled_correctly() }
+
   pose = @poses.swap_remove(panel) else panic("only a hanging panel is taken down")
   @occupants.swap_remove(pose.cell)
-  for connector in Connector.all { @network.unplug(End { panel, connector }) }
+  for done, connector in Connector.all {
+    invariant every end: End {
+      if @network.cables.get(end) is some(far) {
+        (old @network).cables.get(end) == far and (end.panel != panel or Int(end.connector) >= done)
+      }
+    }
+
+    @network.unplug(End { panel, connector })
+  }
+
   @network.reboot(panel)
   pose
 }
 
 fn Wall.put_up(edit self, panel: Serial, pose: Pose) {
+  require not @poses.has(panel), not @occupants.has(pose.cell)
+  claim every other: Serial {
+    @poses.get(other) == if other == panel { pose } else { (old @poses).get(other) }
+  }
+
+  claim if (old self).is_cabled_correctly() { @is_cabled_correctly() }
+
   @poses[panel] = pose
   @occupants[pose.cell] = panel
   for connector in Connector.all {
+    invariant if (old self).is_cabled_correctly() { @is_cabled_correctly() }
+
     heading = pose.heading_of(connector)
     neighbor = @occupants.get(pose.cell.step(heading)) else continue
     far = @poses[neighbor].connector_toward(heading.turned(2))
