@@ -71,7 +71,7 @@ pub spec fn is_seen_from(anchor: Pose, real: Pose, seen: Pose) -> Bool {
   is_in_place and (Int(anchor.top) + Int(seen.top)) % 4 == Int(real.top)
 }
 
-// The same goes for poses that are measured from an anchor, however that hangs.
+// However the anchor hangs, the one pose that touches a correctly seen panel is the correct one.
 pub proof fn touching_looks_the_same(
   anchor: Pose,
   here: Pose,
@@ -81,9 +81,8 @@ pub proof fn touching_looks_the_same(
   seen_there: Pose,
   far: Connector,
 ) {
-  require touch(here, near, there, far), touch(seen_here, near, seen_there, far)
-  require is_seen_from(anchor, here, seen_here)
-  claim is_seen_from(anchor, there, seen_there)
+  require touch(here, near, there, far), is_seen_from(anchor, here, seen_here)
+  claim is_seen_from(anchor, there, seen_there) == touch(seen_here, near, seen_there, far)
 }
 
 // A rectangle of cells, which includes all four of its limits.
