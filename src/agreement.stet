@@ -37,8 +37,8 @@ pub spec fn is_truthful(message: Message, sender: End, panels: [Panel]) -> Bool 
       from == sender and vouches(panel, sender.connector, fix.survey, fix.pose, none)
     :gathered(from, fix, findings) =>
       from == sender and vouches(panel, sender.connector, fix.survey, fix.pose, findings)
-    :finished(outline) => is_gathered(outline, panels)
-    :void(_) => true
+    :finished(outline) => outline.survey <= panel.survey and is_gathered(outline, panels)
+    :void(survey) => survey < panel.survey or (survey == panel.survey and panel.work is none)
   }
 }
 

@@ -149,21 +149,38 @@ fn drop_packets(edit in_flight: Map<Int, List<Packet>>, a: End, b: End) {
   for _, edit packets in in_flight { packets.retain(packet => packet.to != a and packet.to != b) }
 }
 
+// If the wall had settled, it still has, and each panel shows what it did.
+spec fn stays_settled(before: Network, after: Network) -> Bool {
+  if not before.is_settled() { return true }
+  after.is_settled()
+    and after.panels.size == before.panels.size
+    and every serial, panel in after.panels { panel.view == before.panels[serial].view }
+}
+
 pub fn Network.tick(edit self) {
+  claim stays_settled(old self, self)
+
   @now += 1
   if @in_flight.swap_remove(@now) is some(arrivals) {
     for packet in arrivals {
       invariant every each in arrivals { each.is_true(@cables, @panels) }
 
+      invariant stays_settled(old self, self)
+
       @deliver(packet)
     }
   }
 
-  for panel in 0..@panels.size { @tick_panel(panel) }
+  for panel in 0..@panels.size {
+    invariant stays_settled(old self, self)
+
+    @tick_panel(panel)
+  }
 }
 
 fn Network.deliver(edit self, packet: Packet) {
   proved require packet.is_true(@cables, @panels)
+  claim stays_settled(old self, self)
   claim every other: Packet {
     if other.is_true(old @cables, old @panels) { other.is_true(@cables, @panels) }
   }
@@ -176,6 +193,8 @@ fn Network.deliver(edit self, packet: Packet) {
 }
 
 fn Network.tick_panel(edit self, panel: Serial) {
+  claim stays_settled(old self, self)
+
   outgoing = @panels[panel].tick()
   for (connector, message) in take outgoing { @send(End { panel, connector }, message) }
 }
