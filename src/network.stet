@@ -165,17 +165,11 @@ pub fn Network.tick(edit self) {
     for packet in arrivals {
       invariant every each in arrivals { each.is_true(@cables, @panels) }
 
-      invariant stays_settled(old self, self)
-
       @deliver(packet)
     }
   }
 
-  for panel in 0..@panels.size {
-    invariant stays_settled(old self, self)
-
-    @tick_panel(panel)
-  }
+  for panel in 0..@panels.size { @tick_panel(panel) }
 }
 
 fn Network.deliver(edit self, packet: Packet) {

@@ -43,7 +43,6 @@ pub proof fn every_connected_panel_is_mapped(
   if path.first() is some(connector) {
     far = network.cables[End { panel, connector }]
     every_connected_panel_is_mapped(network, anchor, far.panel, path[1..])
-    neighbor_is_mapped(network, anchor, far)
   }
 }
 
@@ -67,7 +66,6 @@ pub proof fn every_panel_knows_its_place(
   if network.panels[panel].work?.upstream is some(contact) {
     near = End { panel, connector: contact.near }
     far = network.cables[near]
-    neighbor_is_mapped(network, anchor, near)
     every_panel_knows_its_place(network, real, anchor, far.panel)
     if network.panels[panel].work is some(work) {
       geometry.touching_looks_the_same(

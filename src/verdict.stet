@@ -41,7 +41,6 @@ pub proof fn a_sound_wall_has_no_contradiction(wall: Wall, anchor: Serial, near:
     and touch(here, near.connector, there, far.connector)
 
   network = wall.network
-  neighbor_is_mapped(network, anchor, near)
   if shown_pose(network, near.panel) is some(near_pose)
       and shown_pose(network, far.panel) is some(far_pose) {
     messages.one_end_ranks_first(near, far)
@@ -122,9 +121,10 @@ pub proof fn a_correct_wall_is_accused_of_no_contradiction(
 
   Cable { near, near_pose, far, far_pose } = cable
   reported_cables_are_real(wall.network, anchor, cable)
-  neighbor_is_mapped(wall.network, anchor, near)
-  every_panel_knows_its_place(wall.network, wall.poses, anchor, near.panel)
+
+  // Both panels show their real poses, and those touch.
   every_panel_knows_its_place(wall.network, wall.poses, anchor, far.panel)
+  every_panel_knows_its_place(wall.network, wall.poses, anchor, near.panel)
   geometry.touching_looks_the_same(
     wall.poses[anchor],
     wall.poses[near.panel],
@@ -150,8 +150,6 @@ pub proof fn a_correct_wall_is_accused_of_no_overlap(wall: Wall, anchor: Serial,
       if entry.pose.cell == cell { entry.panel == first.panel }
     } by {
       every_entry_is_current(wall.network, anchor, anchor, entry)
-      every_panel_is_gathered(wall.network, anchor, entry.panel)
-      every_panel_is_gathered(wall.network, anchor, first.panel)
       correct_panels_lie_apart(wall, anchor, entry.panel, first.panel)
     }
   }
@@ -163,7 +161,6 @@ pub proof fn a_correct_wall_in_one_piece_is_sound(wall: Wall, anchor: Serial) {
   claim is_sound(wall)
 
   entries = entries_of(wall.network, anchor)
-  every_panel_is_gathered(wall.network, anchor, anchor)
   prove every cable: Cable {
     if is_reported(cable, entries) { cable.agrees() }
   } by {
@@ -195,6 +192,7 @@ pub proof fn a_correct_wall_shows_no_position_twice(
     and wall.network.panels[b.0].view is some(second)
     and first.position(a.1, resolution) != second.position(b.1, resolution)
 
+  // Different panels have different cells, and all have the same outline.
   correct_panels_lie_apart(wall, anchor, a.0, b.0)
   gathering.one_outline_holds_every_panel(wall.network, anchor, a.0)
   gathering.one_outline_holds_every_panel(wall.network, anchor, b.0)
