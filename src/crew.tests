@@ -87,11 +87,15 @@ fn Crew.move(edit self, moves: [(Serial, Pose?)]) -> List<Serial> {
   ends = @poses.keys().flat_map(panel => Connector.all.map(connector => End { panel, connector }))
   for near in ends.filter(end => moved.has(end.panel)) {
     for far in ends {
-      if near != far and @middle_of(near) == @middle_of(far) { @join(near, far) }
+      if @meet(near, far) { @join(near, far) }
     }
   }
 
   moved
+}
+
+pub fn Crew.meet(self, a: End, b: End) -> Bool {
+  @poses[a.panel].cell != @poses[b.panel].cell and @middle_of(a) == @middle_of(b)
 }
 
 // Returns the middle of a connector's edge, in half panels.

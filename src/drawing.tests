@@ -74,3 +74,19 @@ test "a gap is left empty, and long names stay in their columns" {
     "+--+--+",
   ]
 }
+
+test "the layout counts from its own corner, wherever the anchor is" {
+  var wall = Wall(perfect), lines = List<Text>()
+  for y in 0..11 { wall.apply(:hang("P{y}", pose(0, -y, :up))) }
+  wall.apply(:hang("L", pose(-1, 0, :left)))
+  layout = faults.layout(faults.placements(settled_entries(edit wall)))
+  bounds = Bounds { left: -1, top: -10, right: 0, bottom: 0 }
+  print_layout(wall, layout, bounds, line => lines.push(line))
+  expect lines[..2] == ["    0     1", " 0  .     P10^"]
+  expect lines[10..] == [" 9  .     P1^", "10  L<    P0^"]
+}
+
+test "the pattern's letters and numbers start again on a large wall" {
+  expect [25, 26].map(x => pattern(Pixel { x, y: 0 }, 200, 200)) == ["z ", "a "]
+  expect [99, 100].map(y => pattern(Pixel { x: 0, y }, 200, 200)) == ["99", "00"]
+}

@@ -20,6 +20,10 @@ test "a reported loop is a real loop of cables, which doesn't come back to its s
     }
 
     expect panel == cable.near.panel and walked != origin
+
+    // It takes no detour toward the anchor.
+    visited = wiring.loop_closed_by(cable).map(end => end.panel)
+    expect Set.of(visited).size == visited.size
   }
 }
 

@@ -1,5 +1,5 @@
 // These tests run the real main on a simulated machine.
-import server/scenarios { CommandResult, run_command }
+import server/scenarios { CommandResult, run_command, write_file }
 
 const stage: Str = embed "../examples/stage.wall"
 const repairs: Str = embed "../examples/repairs.wall"
@@ -72,6 +72,12 @@ test "a wall that doesn't settle isn't drawn" with scenarios {
   })
 }
 
+test "a wall that didn't settle does so once a later line lowers the loss" with scenarios {
+  with_tool(
+    () => expect_report("loss 100\nrow A^ B^\nshow\nloss 0", 0, "hasn't settled by tick 500.")
+  )
+}
+
 test "the slowest cables give the same picture" with scenarios {
   with_tool(() => {
     outcome = run_command("stage --delay 1000")
@@ -116,6 +122,9 @@ test "bad input is refused before anything is drawn" with scenarios {
       == CommandResult { exit_code: 2, stderr: "tiles: line 3: B isn't on the wall\n" }
     expect run_command("x")
       == CommandResult { exit_code: 2, stderr: "tiles: \"x\": no such file or folder\n" }
+    write_file("latin", [0xe9])
+    expect run_command("latin")
+      == CommandResult { exit_code: 2, stderr: "tiles: the wall file isn't UTF-8\n" }
     expect run_command("stage --delay 0").exit_code == 2
   })
 }

@@ -23,6 +23,25 @@ fn Crew.expected_cut_off(self) -> List<Text> {
   if cut_off.is_empty() { [] } else { ["Not connected to the anchor: {@list(cut_off)}"] }
 }
 
+// Names each connected cable whose ends don't meet, where the panels think that they are.
+fn Crew.expected_contradictions(self, wall: Wall) -> List<Text> {
+  reached = @connected()
+  shown = reached.filter_map(panel => (panel, try wall.network.panels[panel].view?.fix.pose))
+  believed = Crew { ..self, poses: Map.of_pairs(shown) }
+  var expected = List<Text>()
+  for panel in reached.sorted() {
+    for connector in Connector.all {
+      near = End { panel, connector }
+      far = @cables.get(near) else continue
+      if near.rank() < far.rank() and not believed.meet(near, far) {
+        expected.push("{@names[panel]}.{connector.name}-{@names[far.panel]}.{far.connector.name}")
+      }
+    }
+  }
+
+  expected
+}
+
 // Lets the wall settle, and compares what the crew is told with what the model knows.
 fn expect_true_report(edit rig: Rig) {
   expect rig.wall.network.settle(enough_ticks)
@@ -38,7 +57,12 @@ fn expect_true_report(edit rig: Rig) {
   expect lines.filter(line => line.starts_with("Not connected")) == cut_off
   expect lines.has("No contradictions or overlaps.") == is_passed
 
-  has_contradiction = lines.any(line => line.starts_with("Contradiction: "))
+  listed = lines
+    .filter_map(line => line.strip_prefix("Contradiction: ")?.cut(' ').0)
+    .map(cable => copy cable)
+  expect listed == crew.expected_contradictions(rig.wall)
+
+  has_contradiction = not listed.is_empty()
   cells = crew.cabled_cells() else {
     // Where the panels land then depends on the messages' timing.
     expect has_contradiction and not is_passed
@@ -63,6 +87,13 @@ test "the report is true of any wall, after changes at any moment" (seed: Int) {
 
     expect_true_report(edit rig)
   }
+}
+
+test "a tangled wall has all its faults listed" (seed: Int) {
+  var rng = random.new(seed)
+  var rig = random_rig(edit rng, 12)
+  for _ in 0..rng.below(30) { rig.apply(random_cable(edit rng)) }
+  expect_true_report(edit rig)
 }
 
 // A chain has no loop, so its only faults are overlaps, which random walls seldom have alone.

@@ -15,6 +15,8 @@ test "rows hang from the top down, and a dot leaves a gap" {
   ]
 }
 
+expect steps("\u{feff}show") == [:show]
+
 test "each other kind of line" {
   a = Socket { panel: "A", connector: :top }
   b = Socket { panel: "B", connector: :left }
@@ -29,6 +31,7 @@ test "each other kind of line" {
 test mistake {
   "\nswap A"             => `2: expected a line like "swap A B", but found "swap A"`
   "row A"                => `1: expected a name of letters, digits and underscores, and then ^, >, v or <, but found "A"`
+  "row ^"                => `1: expected a name of letters, digits and underscores, and then ^, >, v or <, but found "^"`
   "reboot A^"            => `1: expected a name of letters, digits and underscores, but found "A^"`
   "unplug A.up"          => `1: expected a name and then .top, .right, .bottom or .left, but found "A.up"`
   "loss 101"             => `1: expected a percentage from 0 to 100, but found "101"`
