@@ -75,19 +75,41 @@ claim. No panel can detect wrong cabling that describes some other possible wall
 
 ## What's proved, and what's tested
 
-Proved:
+Proved of every wall that has settled, whatever was lost, delayed or changed on the way. These are about
+the panels that cables connect to the anchor.
+- If the cabling is correct, each knows where it really hangs and how it's turned, as seen from the
+  anchor (src/settled.stet), and no two of their pixels share a position (src/verdict.stet).
+- The anchor has gathered each of them once, and no other panel. They all show the same outline, which
+  holds them all and is no larger than it need be (src/gathering.stet and src/messages.stet).
+- A wall is called sound only if every cable's ends touch in the discovered layout, no two panels share a
+  place and none is cut off. A correctly cabled wall has no contradiction or overlap found, and is
+  called sound if it's all connected to its anchor (src/verdict.stet and src/report.stet).
+- As time passes, the wall stays settled and no panel's picture changes (src/network.stet).
+
+Proved at all times:
 - A panel never combines coordinates and an outline from different surveys, whatever messages reach it.
   It gets coordinates at most once in a survey, even if it reboots or is moved.
-- A panel that takes its coordinates from a correctly placed neighbor that it touches is correctly placed.
-- Each pixel of a panel inside the outline maps into the picture. No two pixels of one panel, or of panels
-  in different places, share a position, and pixels that meet at a seam are neighbors in the picture.
-- Of the cables and panels that the fault finder is given, it returns exactly the cables whose ends don't
-  touch, and the places that hold more than one panel.
+- Unless it loses power, a panel keeps its picture until a later survey gives it another.
+- Each pixel of a panel inside its outline maps into the picture, within that panel's own square. Pixels
+  that are neighbors on a panel, or meet at a seam, are neighbors in the picture.
+- A panel that's taken down loses its picture and its cables, and one that's turned or swapped ends up
+  as was asked. No action but `cable` can miscable a wall. No message outlives its cable.
+- After carrying out a file, the command exits with 0 exactly when its last report found the wall sound.
 
-Only tested, on random walls against plain models, with changes in mid-survey, and on 10,000 panels:
-- The whole wall settles and stays settled, with every panel correctly placed and an exact outline.
-- The anchor gathers every connected panel and cable, and no survey's name is used twice.
-- A fault is reported exactly when the cabling is impossible.
-- The loops, the hints, the drawing and the reading of wall files.
+Where the proofs stop:
+- They don't say that a wall ever settles.
+- They take the way that a connector points (`Pose.heading_of`) as given, and those about correct cabling
+  suppose that the anchor hangs on the wall. Both are tested.
+- They begin with the actions that were read from the file, and end with the verdict and each pixel's
+  position. They say nothing of the printed text.
+- They cover the runs that don't panic. Overflow and indexes are checked at run time wherever the compiler
+  hasn't ruled them out. So is the rule that a panel is only put up once, and in an empty place.
 
-Overflow and indexes are checked at run time wherever the compiler hasn't ruled them out.
+Only tested, on examples, on random walls with changes in mid-survey, and on 10,000 panels. The random
+walls are compared with a model that keeps its own poses, cables and anchor (src/crew.tests).
+- The wall settles once messages get through.
+- Which actions are refused, who the anchor is after each, and that a panel that's hung is cabled to all
+  its neighbors.
+- The report lists each contradiction, overlap and panel that's cut off, once.
+- The network loses and delays messages as was asked, and the same input gives the same output.
+- The loops, the hints, the drawing, the reading of wall files, and the choice among exit codes 1, 2 and 3.
