@@ -128,3 +128,9 @@ test "bad input is refused before anything is drawn" with scenarios {
     expect run_command("stage --delay 0").exit_code == 2
   })
 }
+
+test "a comment doesn't hide the lines after it, if they end with a carriage return"
+    with scenarios {
+  input = "row A^ B^  # the top\rrow C^ D^\rcable A.left B.right\r"
+  with_tool(() => expect_report(input, 1, "\nContradiction: "))
+}
