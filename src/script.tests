@@ -17,6 +17,31 @@ test "rows hang from the top down, and a dot leaves a gap" {
 
 expect steps("\u{feff}show") == [:show]
 
+table Ending          | mark: Str {
+  line_feed           | "\n"
+  carriage_return     | "\r"
+  both                | "\r\n"
+  next_line           | "\u{85}"
+  line_separator      | "\u{2028}"
+  paragraph_separator | "\u{2029}"
+}
+
+data Written { has_step: Bool, has_comment: Bool, ending: Ending }
+
+test "every line is read, under its own number, however the lines end" (file: List<Written>) {
+  var text = "", expected = List<Line>()
+  for index, line in file {
+    step = if line.has_step { "wait {index}" } else { "" }
+    comment = if line.has_comment { "# show" } else { "" }
+    text.add("{step} {comment}{line.ending.mark}")
+    if line.has_step {
+      expected.push(Line { number: index + 1, step: :wait(index) })
+    }
+  }
+
+  expect parse(text) == expected
+}
+
 test "each other kind of line" {
   a = Socket { panel: "A", connector: :top }
   b = Socket { panel: "B", connector: :left }
