@@ -29,7 +29,7 @@ table Keyword | usage: Str {
 
 pub fn parse(text: Str) -> List<Line> {
   var lines = List<Line>(), next_row = 0
-  for index, line in text.trim_prefix("\u{feff}").lines() {
+  for index, line in with_line_feeds(text).lines() {
     number = index + 1
     words = line.cut('#').0.words().list()
     if words.is_empty() { continue }
@@ -41,6 +41,16 @@ pub fn parse(text: Str) -> List<Line> {
   }
 
   lines
+}
+
+// Makes each kind of line ending a line feed, so that no comment runs on into the next line.
+fn with_line_feeds(text: Str) -> Text {
+  var plain: Text = text
+  for ending in ["\r\n", "\r", "\u{85}", "\u{2028}", "\u{2029}"] {
+    plain = plain.replace(ending, "\n")
+  }
+
+  plain
 }
 
 fn parse_line(words: [Str], edit next_row: Int) -> List<Step> {
