@@ -7,7 +7,7 @@ import ./panel { reported_entries }
 import ./settled { is_mapped, neighbor_is_mapped }
 
 pub spec fn entries_of(network: Network, panel: Serial) -> [Frozen<Entry>] {
-  if network.panels.get(panel)?.work?.findings is some(findings) { findings.entries } else { [] }
+  if network.panels.get(panel)?.work?.findings is some(findings) { findings.entries() } else { [] }
 }
 
 // Returns the pose by which a panel shows its part of the picture.

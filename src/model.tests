@@ -81,7 +81,7 @@ pub fn settled_entries(edit wall: Wall) -> List<Frozen<Entry>> {
   expect wall.network.settle(enough_ticks)
   findings =
     wall.network.panels[0].findings() else panic("the anchor of a settled wall has findings")
-  findings.entries
+  findings.entry_list()
 }
 
 pub fn bounds_of(cells: [Cell]) -> Bounds {

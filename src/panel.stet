@@ -81,7 +81,7 @@ pub type Panel {
   }
 
   claim if @work is some(work) and work.findings is some(findings) {
-    work.sums_up_to(@serial, findings.entries)
+    work.sums_up_to(@serial, findings.entries())
   }
 
   // A panel never goes back to an earlier survey, and gets coordinates at most once in each.
@@ -313,18 +313,18 @@ pub spec fn Work.sums_up_to(self, panel: Serial, entries: [Frozen<Entry>]) -> Bo
 }
 
 pub spec fn reported_entries(heard: Heard?) -> [Frozen<Entry>] {
-  if heard is some(Heard { findings: some(findings), .. }) { findings.entries } else { [] }
+  if heard is some(Heard { findings: some(findings), .. }) { findings.entries() } else { [] }
 }
 
 fn Work.sum_up(self, panel: Serial) -> Findings {
-  claim @sums_up_to(panel, result.entries)
+  claim @sums_up_to(panel, result.entries())
 
   contacts = @heard.filter_map(heard => heard?.contact)
   entry = Entry { panel, pose: @fix.pose, upstream: @upstream, contacts }
   var findings = Findings(entry)
-  spec own = findings.entries
+  spec own = findings.entries()
   for index, heard in @heard {
-    invariant findings.entries == own + @heard[..index].flat_map(each => reported_entries(each))
+    invariant findings.entries() == own + @heard[..index].flat_map(each => reported_entries(each))
 
     some(Heard { findings: some(downstream), .. }) = heard else continue
     findings.add(downstream.value)

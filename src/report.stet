@@ -11,7 +11,9 @@ import ./wall { Wall }
 pub spec fn is_sound(wall: Wall) -> Bool {
   anchor = wall.network.anchor else return false
   findings = wall.network.panels[anchor].findings() else return false
-  cables_agree(findings.entries) and lie_apart(findings.entries) and cover(findings.entries, wall)
+  cables_agree(findings.entries())
+    and lie_apart(findings.entries())
+    and cover(findings.entries(), wall)
 }
 
 spec fn cables_agree(entries: [Frozen<Entry>]) -> Bool {
@@ -43,7 +45,8 @@ pub fn print_report(wall: Wall, resolution: Resolution, print: fn(Str)) -> Bool 
   anchor = network.panels[serial]
   findings = anchor.findings() else panic("the anchor of a settled wall has findings")
   bounds = findings.bounds
-  placed = faults.placements(findings.entries)
+  entries = findings.entry_list()
+  placed = faults.placements(entries)
   print("Settled by tick {network.now}, with {network.lost} of {network.sent} messages lost.")
   survey = "Survey {anchor.survey.number} from anchor {wall.name_of(serial)}"
   outline = "{bounds.columns()} wide and {bounds.rows()} high"
@@ -56,7 +59,7 @@ pub fn print_report(wall: Wall, resolution: Resolution, print: fn(Str)) -> Bool 
   drawing.print_picture(wall, layout, bounds, resolution, print)
   print("")
 
-  problems = contradiction_lines(wall, Wiring(findings.entries), bounds)
+  problems = contradiction_lines(wall, Wiring(entries), bounds)
     + overlap_lines(wall, placed, bounds)
     + unreached_lines(wall, placed)
   for line in problems { print(line) }

@@ -85,7 +85,7 @@ fn watch(edit wall: Wall, edit finished: Map<Survey, Frozen<Findings>>, ticks: I
       view = panel.view else continue
       findings = finished[view.outline.survey]
       expect findings.bounds == view.outline.bounds and findings.bounds.has(view.fix.pose.cell)
-      expect findings.entries.filter(entry => entry.panel == serial).map(entry => entry.pose)
+      expect findings.entry_list().filter(entry => entry.panel == serial).map(entry => entry.pose)
         == [view.fix.pose]
     }
   }
