@@ -78,7 +78,7 @@ pub fn Rig.apply(edit self, action: Action) {
 }
 
 pub fn settled_entries(edit wall: Wall) -> List<Frozen<Entry>> {
-  expect wall.network.settle(enough_ticks)
+  expect wall.settle(enough_ticks)
   findings =
     wall.network.panels[0].findings() else panic("the anchor of a settled wall has findings")
   findings.entry_list()

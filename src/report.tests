@@ -44,7 +44,7 @@ fn Crew.expected_contradictions(self, wall: Wall) -> List<Text> {
 
 // Lets the wall settle, and compares what the crew is told with what the model knows.
 fn expect_true_report(edit rig: Rig) {
-  expect rig.wall.network.settle(enough_ticks)
+  expect rig.wall.settle(enough_ticks)
   var lines = List<Text>()
   is_passed = print_report(rig.wall, 1, line => lines.push(line))
   crew = rig.crew
@@ -82,7 +82,7 @@ test "the report is true of any wall, after changes at any moment" (seed: Int) {
   for _ in 0..8 {
     for _ in 0..2 {
       rig.apply(if rng.chance(0.2) { random_cable(edit rng) } else { random_change(edit rng) })
-      for _ in 0..rng.below(60) { rig.wall.network.tick() }
+      for _ in 0..rng.below(60) { rig.wall.tick() }
     }
 
     expect_true_report(edit rig)

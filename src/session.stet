@@ -20,8 +20,8 @@ pub fn run(text: Str, settings: Settings, print: fn(Str)) -> Verdict {
   for index, line in lines {
     match line.step {
       :act(action) => act(edit wall, action, line.number)
-      :loss(percent) => wall.network.loss = percent
-      :wait(ticks) => for _ in 0..ticks { wall.network.tick() }
+      :loss(percent) => wall.set_loss(percent)
+      :wait(ticks) => for _ in 0..ticks { wall.tick() }
       // The wall is always shown at the end, so a last `show` adds nothing.
       :show => if index < lines.size - 1 {
         _ = show(edit wall, settings, print)
@@ -49,7 +49,7 @@ fn show(edit wall: Wall, settings: Settings, print: fn(Str)) -> Verdict {
   claim (result == :unsettled) == not wall.network.is_settled()
   claim (result == :sound) == (wall.network.is_settled() and report.is_sound(wall))
 
-  if not wall.network.settle(settings.max_ticks) {
+  if not wall.settle(settings.max_ticks) {
     print("The wall hasn't settled by tick {wall.network.now}. Lower the loss or raise --ticks.")
     return :unsettled
   }

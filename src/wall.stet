@@ -2,11 +2,11 @@
 // of this, apart from which connectors meet.
 import ./geometry { Cell, Connector, Heading, Pose }
 import ./messages { End, Serial }
-import ./network { Conditions, Network }
+import ./network { Conditions, Network, Percent }
 import ./settled
 
 pub type Wall {
-  pub network: Network,
+  pub readonly network: Network,
   names: Map<Text, Serial> = Map(),  // in order of serial number
   pub readonly poses: Map<Serial, Pose> = Map(),
   occupants: Map<Cell, Serial> = Map(),
@@ -18,6 +18,25 @@ pub type Wall {
   claim every cell: Cell {
     if @occupants.get(cell) is some(panel) { @poses.get(panel)?.cell == cell }
   }
+
+  // The anchor is off the wall only in the middle of a move.
+  claim every pub method {
+    if (old self).anchor_hangs() { @anchor_hangs() }
+  }
+
+  // Only the crew's actions change the panels' poses, the cables or the anchor.
+  claim every pub method except [apply] { is_rigged_alike(old self, self) }
+
+spec fn Wall.anchor_hangs(self) -> Bool {
+  anchor = @network.anchor else return true
+  @poses.has(anchor)
+}
+
+spec fn is_rigged_alike(a: Wall, b: Wall) -> Bool {
+  a.poses == b.poses
+    and a.network.anchor == b.network.anchor
+    and a.network.cables == b.network.cables
+}
 
 pub spec fn Wall.is_cabled_correctly(self) -> Bool { settled.is_cabled_correctly(@network, @poses) }
 
@@ -58,7 +77,22 @@ pub Refusal is Shown {
   }
 }
 
-pub fn Wall.new(conditions: Conditions) -> Wall { Wall { network: Network(conditions) } }
+pub fn Wall.new(conditions: Conditions) -> Wall {
+  claim result.is_cabled_correctly() and result.anchor_hangs()
+
+  Wall { network: Network(conditions) }
+}
+
+pub fn Wall.set_loss(edit self, loss: Percent) { @network.loss = loss }
+
+pub fn Wall.tick(edit self) { @network.tick() }
+
+// Runs until the wall has settled. Returns false if it hasn't after `max_ticks`.
+pub fn Wall.settle(edit self, max_ticks: Int) -> Bool {
+  claim result == @network.is_settled()
+
+  @network.settle(max_ticks)
+}
 
 pub fn Wall.name_of(self, panel: Serial) -> Str { @names.key_at(panel) }
 

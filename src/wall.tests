@@ -6,18 +6,18 @@ test "panels map a wall of any shape, however they're turned" (seed: Int) {
   var rng = random.new(seed)
   count = 1 + rng.below(12)
   var rig = random_rig(edit rng, count)
-  expect rig.wall.network.settle(enough_ticks)
+  expect rig.wall.settle(enough_ticks)
   rig.expect_true_map()
 }
 
 test "a wall doesn't settle until messages get through" {
   var rng = random.new(1)
   var rig = random_rig(edit rng, 12)
-  rig.wall.network.loss = 100
-  expect not rig.wall.network.settle(1000)
+  rig.wall.set_loss(100)
+  expect not rig.wall.settle(1000)
 
-  rig.wall.network.loss = 95
-  expect rig.wall.network.settle(enough_ticks)
+  rig.wall.set_loss(95)
+  expect rig.wall.settle(enough_ticks)
   rig.expect_true_map()
 }
 
@@ -39,10 +39,10 @@ test "an action that can't be done is refused" {
 test "each action leaves the poses, cables, anchor and pictures that the model says" (seed: Int) {
   var rng = random.new(seed)
   var rig = random_rig(edit rng, 10)
-  rig.wall.network.loss = 0
+  rig.wall.set_loss(0)
   for _ in 0..20 {
     // Only a panel that shows a picture can be seen to lose it.
-    expect rig.wall.network.settle(enough_ticks)
+    expect rig.wall.settle(enough_ticks)
     rig.apply(if rng.chance(0.2) { random_cable(edit rng) } else { random_change(edit rng) })
   }
 }
@@ -51,12 +51,12 @@ test "a panel that's turned points where it was asked to, and it alone goes dark
   var wall = Wall(perfect)
   wall.apply(:hang("A", pose(0, 0, :up)))
   wall.apply(:hang("B", pose(1, 0, each(Heading.all))))
-  expect wall.network.settle(enough_ticks)
+  expect wall.settle(enough_ticks)
 
   top = each(Heading.all)
   wall.apply(:turn("B", top))
   expect wall.network.panels.map(panel => panel.view is none) == [false, true]
-  expect wall.network.settle(enough_ticks)
+  expect wall.settle(enough_ticks)
   expect wall.network.panels[1].view?.fix.pose == pose(1, 0, top)
 }
 
@@ -75,7 +75,7 @@ test "a panel that's hung takes its neighbor's connector from a cable that led e
 // that shows anything must have the very pose and outline that one of those found.
 fn watch(edit wall: Wall, edit finished: Map<Survey, Frozen<Findings>>, ticks: Int) {
   for _ in 0..ticks {
-    wall.network.tick()
+    wall.tick()
     panels = wall.network.panels
     if wall.network.anchor is some(anchor) and panels[anchor].findings() is some(findings) {
       expect finished.get_or_insert(panels[anchor].survey, findings) == findings
