@@ -3,6 +3,7 @@
 import ./geometry { Cell, Connector, Heading, Pose }
 import ./messages { End, Serial }
 import ./network { Conditions, Network, Percent }
+import ./panel { View }
 import ./settled
 
 pub type Wall {
@@ -96,7 +97,64 @@ pub fn Wall.settle(edit self, max_ticks: Int) -> Bool {
 
 pub fn Wall.name_of(self, panel: Serial) -> Str { @names.key_at(panel) }
 
+spec fn Wall.pose_of(self, name: Str) -> Pose? { @poses.get(try @names.get(name)) }
+
+spec fn Wall.view_of(self, panel: Serial) -> View? { @network.panels.get(panel)?.view }
+
+spec fn Wall.is_dark(self, name: Str) -> Bool {
+  @names.get(name) is some(panel) and @view_of(panel) is none
+}
+
+spec fn Wall.far_end(self, name: Str, connector: Connector) -> End? {
+  @network.cables.get(End { panel: try @names.get(name), connector })
+}
+
+// Whether a panel is now where `other` was before, and is still the same way up.
+spec fn Wall.took_place(self, name: Str, other: Str, before: Wall) -> Bool {
+  @pose_of(name) is some(pose)
+    and before.pose_of(other)?.cell == pose.cell
+    and before.pose_of(name)?.top == pose.top
+}
+
+spec fn Wall.has_done(self, action: Action, before: Wall) -> Bool {
+  match action {
+    :hang(name, pose) => @pose_of(name) == pose
+    :remove(name) => @pose_of(name) is none
+      and @is_dark(name)
+      and every connector: Connector { @far_end(name, connector) is none }
+    :swap(a, b) =>
+      @took_place(a, b, before) and @took_place(b, a, before) and @is_dark(a) and @is_dark(b)
+    :turn(name, top) => @pose_of(name)?.top == top
+      and @pose_of(name)?.cell == before.pose_of(name)?.cell
+      and @is_dark(name)
+    :reboot(name) => @is_dark(name)
+    :anchor(name) => @names.get(name) is some(panel) and @network.anchor == panel
+    :cable(a, b) => @far_end(a.panel, a.connector) is some(far)
+      and @names.get(b.panel) == far.panel
+      and b.connector == far.connector
+    :unplug(socket) => @far_end(socket.panel, socket.connector) is none
+  }
+}
+
+spec fn Wall.cuts_power_to(self, action: Action, panel: Serial) -> Bool {
+  match action {
+    :hang(name, _) | :remove(name) | :turn(name, _) | :reboot(name) => @names.get(name) == panel
+    :swap(a, b) => @names.get(a) == panel or @names.get(b) == panel
+    :anchor(_) | :cable(_, _) | :unplug(_) => false
+  }
+}
+
 pub fn Wall.apply(edit self, action: Action) {
+  // An action that isn't refused does what was asked, to the panels that it names.
+  claim if succeeds { @has_done(action, old self) }
+
+  // No other panel moves, or loses its picture.
+  claim every panel: Serial {
+    @cuts_power_to(action, panel)
+      or (@poses.get(panel) == (old @poses).get(panel)
+        and @view_of(panel) == (old self).view_of(panel))
+  }
+
   // Only a `cable` line can miscable a wall.
   claim if (old self).is_cabled_correctly() and action is not :cable(_, _) {
     @is_cabled_correctly()
@@ -151,6 +209,8 @@ fn Wall.swap(edit self, first: Serial, second: Serial) {
         == Pose { cell: (old @poses)[first].cell, top: (old @poses)[second].top }
   }
 
+  claim if succeeds { @view_of(first) is none and @view_of(second) is none }
+
   if first == second { fail Refusal.same_panel }
 
   first_pose = @take_down(first)
@@ -168,8 +228,11 @@ fn Wall.turn(edit self, panel: Serial, top: Heading) {
 
 // Returns where the panel hung.
 fn Wall.take_down(edit self, panel: Serial) -> Pose {
-  // It loses power and all its cables.
-  claim @network.panels[panel].view is none
+  // It alone loses power, and it loses all its cables.
+  claim every other: Serial {
+    @view_of(other) == if other == panel { none } else { (old self).view_of(other) }
+  }
+
   claim every end: End {
     if end.panel == panel { not @network.cables.has(end) }
   }
@@ -199,6 +262,7 @@ fn Wall.take_down(edit self, panel: Serial) -> Pose {
 
 fn Wall.put_up(edit self, panel: Serial, pose: Pose) {
   require not @poses.has(panel), not @occupants.has(pose.cell)
+  claim every other: Serial { @view_of(other) == (old self).view_of(other) }
   claim every other: Serial {
     @poses.get(other) == if other == panel { pose } else { (old @poses).get(other) }
   }
