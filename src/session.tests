@@ -1,0 +1,62 @@
+import random
+import ./model { Rig, enough_ticks, random_cable, random_change }
+import ./wall { Socket }
+
+fn socket_text(socket: Socket) -> Text { "{socket.panel}.{socket.connector.name}" }
+
+fn action_text(action: Action) -> Text {
+  match action {
+    :hang(name, pose) => "hang {name}{pose.top.arrow} {pose.cell.x} {pose.cell.y}"
+    :remove(name) => "remove {name}"
+    :swap(first, second) => "swap {first} {second}"
+    :turn(name, top) => "turn {name}{top.arrow}"
+    :reboot(name) => "reboot {name}"
+    :anchor(name) => "anchor {name}"
+    :cable(first, second) => "cable {socket_text(first)} {socket_text(second)}"
+    :unplug(socket) => "unplug {socket_text(socket)}"
+  }
+}
+
+// Returns an action that the model allows.
+fn possible_action(edit rng: random.Rng, rig: Rig) -> Action {
+  loop {
+    action = if rng.chance(0.1) { random_cable(edit rng) } else { random_change(edit rng) }
+    var trial = copy rig.crew
+    if trial.apply(action) is not none { return action }
+  }
+}
+
+fn add_report(edit wall: Wall, edit lines: List<Text>) -> Verdict {
+  expect wall.settle(enough_ticks)
+  if report.print_report(wall, 1, line => lines.push(line)) { :sound } else { :faulty }
+}
+
+test "a file has the same effect as taking its steps by hand" (seed: Int) {
+  conditions = Conditions { seed, loss: 20, max_delay: 3 }
+  var rng = random.new(seed), rig = Rig { wall: Wall(conditions) }
+  var file = "row P0^ P1^ P2^\nrow P3^ P4^ P5^\nrow P6^ P7^ P8^\n", expected = List<Text>()
+  for place in 0..9 {
+    rig.apply(:hang("P{place}", model.pose(place % 3, place / 3, :up)))
+  }
+
+  for _ in 0..12 {
+    if rng.chance(0.3) {
+      file.add("show\n")
+      _ = add_report(edit rig.wall, edit expected)
+      expected.push("")
+    }
+
+    action = possible_action(edit rng, rig)
+    (loss, ticks) = (rng.below(60), rng.below(20))
+    file.add("{action_text(action)}\nloss {loss}\nwait {ticks}\n")
+    rig.apply(action)
+    rig.wall.set_loss(loss)
+    for _ in 0..ticks { rig.wall.tick() }
+  }
+
+  verdict = add_report(edit rig.wall, edit expected)
+  var printed = List<Text>()
+  settings = Settings { conditions, resolution: 1, max_ticks: enough_ticks }
+  expect run(file, settings, line => printed.push(line)) == verdict
+  expect printed == expected
+}
