@@ -23,18 +23,57 @@ fn Crew.expected_cut_off(self) -> List<Text> {
   if cut_off.is_empty() { [] } else { ["Not connected to the anchor: {@list(cut_off)}"] }
 }
 
-// Names each connected cable whose ends don't meet, where the panels think that they are.
-fn Crew.expected_contradictions(self, wall: Wall) -> List<Text> {
-  reached = @connected()
-  shown = reached.filter_map(panel => (panel, try wall.network.panels[panel].view?.fix.pose))
-  believed = Crew { ..self, poses: Map.of_pairs(shown) }
+// Returns just the connected panels, where they think that they are, from their top left corner.
+fn Crew.as_believed(self, wall: Wall) -> Crew {
+  shown = @connected().filter_map(panel => (panel, try wall.network.panels[panel].view?.fix.pose))
+  bounds = model.bounds_of(shown.map(each => each.1.cell))
+  poses = Map.of(shown, ((panel, at)) => {
+    (panel, pose(at.cell.x - bounds.left, at.cell.y - bounds.top, at.top))
+  })
+
+  Crew { ..self, poses }
+}
+
+fn Crew.label(self, panel: Serial) -> Text { "{@names[panel]}{@poses[panel].top.arrow}" }
+
+fn Crew.whereabouts(self, panel: Serial) -> Text {
+  "{@label(panel)} at ({@poses[panel].cell.x},{@poses[panel].cell.y})"
+}
+
+// Checks the report's second line, and the rows of its layout.
+fn Crew.expect_layout(self, anchor: Serial, lines: [Text]) {
+  bounds = model.bounds_of(@poses.map((_, each) => each.cell))
+  count = @poses.size.with_noun("panel", "panels")
+  outline = "{bounds.right + 1} wide and {bounds.bottom + 1} high"
+  expect lines[1].ends_with(" from anchor {@names[anchor]} found {count}, {outline}.")
+  for y in 0..=bounds.bottom {
+    var row = "{y}"
+    for x in 0..=bounds.right {
+      here = @poses.keys().filter(panel => @poses[panel].cell == Cell { x, y }).sorted()
+      row.add(if here.is_empty() { " ." } else { " {here.map(panel => @label(panel)).join("+")}" })
+    }
+
+    expect lines[4 + y].words().list().join(" ") == row
+  }
+}
+
+fn Crew.contradiction(self, near: End, far: End) -> Text {
+  var moved = copy self
+  moved.poses[far.panel] = @poses[near.panel].across(near.connector, far.connector)
+  cable = "{@names[near.panel]}.{near.connector.name}-{@names[far.panel]}.{far.connector.name}"
+  (implied, found) = (moved.whereabouts(far.panel), @whereabouts(far.panel))
+  "Contradiction: {cable} puts {implied}, but the survey has {found}."
+}
+
+// Describes each cable whose ends don't meet.
+fn Crew.expected_contradictions(self) -> List<Text> {
   var expected = List<Text>()
-  for panel in reached.sorted() {
+  for panel in @poses.keys().sorted() {
     for connector in Connector.all {
       near = End { panel, connector }
       far = @cables.get(near) else continue
-      if near.rank() < far.rank() and not believed.meet(near, far) {
-        expected.push("{@names[panel]}.{connector.name}-{@names[far.panel]}.{far.connector.name}")
+      if near.rank() < far.rank() and not @meet(near, far) {
+        expected.push(@contradiction(near, far))
       }
     }
   }
@@ -48,7 +87,7 @@ fn expect_true_report(edit rig: Rig) {
   var lines = List<Text>()
   is_passed = print_report(rig.wall, 1, line => lines.push(line))
   crew = rig.crew
-  if crew.anchor is none {
+  anchor = crew.anchor else {
     expect not is_passed and lines == ["The wall has no anchor."]
     return
   }
@@ -57,10 +96,10 @@ fn expect_true_report(edit rig: Rig) {
   expect lines.filter(line => line.starts_with("Not connected")) == cut_off
   expect lines.has("No contradictions or overlaps.") == is_passed
 
-  listed = lines
-    .filter_map(line => line.strip_prefix("Contradiction: ")?.cut(' ').0)
-    .map(cable => copy cable)
-  expect listed == crew.expected_contradictions(rig.wall)
+  believed = crew.as_believed(rig.wall)
+  believed.expect_layout(anchor, lines)
+  listed = lines.filter(line => line.starts_with("Contradiction: "))
+  expect listed == believed.expected_contradictions()
 
   has_contradiction = not listed.is_empty()
   cells = crew.cabled_cells() else {
