@@ -40,7 +40,7 @@ Try also a wall that's repaired on a slow network, and one with two plugs crosse
 
 With no file, it reads standard input, and `--help` lists the options. The exit code describes the wall
 as the file leaves it: 0 if it's sound, 1 if it has a fault, a panel that's cut off or no anchor, and 3
-if it didn't settle. Bad input gives 2.
+if it didn't settle. Bad input gives 2, a failure to write the output 101, and a closed pipe 141.
 
 ## Wall files
 
@@ -66,12 +66,13 @@ and the anchor's top is the picture's top. `#` starts a comment.
 src/panel.stet has all of a panel's rules. In a *survey*, coordinates spread from the anchor, each
 panel's findings flow back to it, and it sends out the wall's outline. Panels repeat their messages,
 in case any are lost. A reboot or a change at a connector voids the survey, and the anchor starts
-another, as it also does if one stalls.
+another, as it also does if one takes too long.
 
 A *contradiction* is a cable whose ends don't touch in the discovered layout. It's listed with its loop,
 and at least one cable on that loop is wrong. Which loops are listed can depend on the messages'
 timing, and the cables to check first are only a hint. An *overlap* is a place that several panels
 claim. No panel can detect wrong cabling that describes some other possible wall, so that wall is drawn.
+Panels that are cut off from the anchor are listed, but their cables aren't checked.
 
 ## What's proved, and what's tested
 
@@ -92,24 +93,32 @@ Proved at all times:
 - Unless it loses power, a panel keeps its picture until a later survey gives it another.
 - Each pixel of a panel inside its outline maps into the picture, within that panel's own square. Pixels
   that are neighbors on a panel, or meet at a seam, are neighbors in the picture.
-- A panel that's taken down loses its picture and its cables, and one that's turned or swapped ends up
-  as was asked. No action but `cable` can miscable a wall. No message outlives its cable.
-- After carrying out a file, the command exits with 0 exactly when its last report found the wall sound.
+- An action that isn't refused leaves its panels, its cable or the anchor as was asked. A panel that's
+  removed, turned, swapped or rebooted loses its picture, and no other panel moves or goes dark.
+- No action but `cable` can miscable a wall, and time alone changes no cable. No message outlives its
+  cable. The anchor, if there is one, hangs on the wall.
+- After carrying out a file, the command exits with 0 exactly when its last report found the wall sound,
+  provided that its output could be written.
 
 Where the proofs stop:
 - They don't say that a wall ever settles.
-- They take the way that a connector points (`Pose.heading_of`) as given, and those about correct cabling
-  suppose that the anchor hangs on the wall. Both are tested.
-- They begin with the actions that were read from the file, and end with the verdict and each pixel's
-  position. They say nothing of the printed text.
+- They take the way that a connector points (`Pose.heading_of`) and what counts as settled
+  (`Network.is_settled`) as given. Both are tested.
+- They begin with each action that a wall is given, and end with the verdict and each pixel's position.
+  They say nothing of the file or of the printed text.
 - They cover the runs that don't panic. Overflow and indexes are checked at run time wherever the compiler
   hasn't ruled them out. So is the rule that a panel is only put up once, and in an empty place.
 
 Only tested, on examples, on random walls with changes in mid-survey, and on 10,000 panels. The random
 walls are compared with a model that keeps its own poses, cables and anchor (src/crew.tests).
 - The wall settles once messages get through.
+- Every line of a file is carried out, in order.
 - Which actions are refused, who the anchor is after each, and that a panel that's hung is cabled to all
   its neighbors.
 - The report lists each contradiction, overlap and panel that's cut off, once.
 - The network loses and delays messages as was asked, and the same input gives the same output.
 - The loops, the hints, the drawing, the reading of wall files, and the choice among exit codes 1, 2 and 3.
+
+`slow/memory.sh tmp/main` measures memory, which is about 20 MB for 10,000 panels in any of its shapes.
+Time grows with the panels times the longest path, so a row of 10,000 takes half a minute, where a square
+takes a second.
