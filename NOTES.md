@@ -1,22 +1,7 @@
 # Notes
 
 ## Open questions
-- **Which way is up?** A panel knows only its connectors, so the picture's top is the anchor's own
-  top. An anchor that's hung sideways turns the whole picture. Should the crew be able to correct that?
-- **Who is the anchor?** The spec doesn't say. Here the crew chooses it, since an elected one could
-  turn the picture whenever a panel was replaced.
-- **May a panel remember anything through a reboot?** Here it keeps its serial number, whether it's the
-  anchor, and the name of the latest survey that it heard of. Without that, a rebooted anchor could use
-  a name twice.
-- **Should wrong but possible cabling be reported?** After `row A^ B^` and `cable A.right B.top`, B's
-  picture is sideways, yet the wall is called sound, since no panel can tell. For the same reason, with
-  two wrong cables the hint can be missing, or name only correct ones. The command could compare the
-  layout with the wall file, which a real wall wouldn't have.
-- **Should panels that are cut off have their loops checked?** Here no survey reaches them, so their
-  faults show only once they're connected. Each piece would need an anchor of its own.
-- **Should the anchor give up on a survey that's only slow?** It can't tell that from one that has
-  stalled, so a long wall is surveyed again with nothing lost. A row of 17,000 then needs more than the
-  default `--ticks`. Panels repeat their messages anyway, so the anchor could just wait.
+None.
 
 ## Rules that must always hold
 1. On a correctly cabled wall that has settled, every connected panel knows where it really hangs and
@@ -28,12 +13,24 @@
    are cut off from the anchor. A correctly cabled wall is never accused.
 5. After any swaps, reboots and lost messages, the wall settles again once messages get through, and
    stays settled until something else changes.
+6. If I add a listed repair's lines to my file at that point, they're accepted. Once the wall settles it
+   has no contradiction or overlap, no more panels are cut off, and each comment is true.
+7. If one replug gave a correctly cabled wall a contradiction or an overlap, undoing it is listed, unless
+   the list stops at 20 or the search gives up.
+8. The advice comes only from the cables that the survey found, and is the same whatever the loss, delay
+   and seed. Asking for it changes nothing else, not even the exit code.
 
 ## Other rules
 - A panel keeps showing its last picture until a new survey finishes, unless it loses power.
-- The anchor gives a survey 256 ticks, and doubles that each time it runs out, until it loses power.
+- The anchor gives a survey 256 ticks, and doubles that each time it runs out, until it loses power. It
+  does so even if the survey is only slow, so a row of 17,000 needs more than the default `--ticks`.
+- Through a reboot, a panel keeps its serial number, whether it's the anchor, and the name of the latest
+  survey that it heard of.
 - A reboot takes no time, and the panel's neighbors don't sense it.
-- Unplugging a cable loses the messages that are on it.
+- Unplugging or replugging a cable loses the messages that are on it.
+- Replugging the two ends of one cable leaves the cabling as it was, but still starts a new survey.
+- With two wrong cables, the cables to check first can be missing, or be only correct ones.
+- Each report's search for a repair has the whole limit to itself.
 - A panel that's hung, swapped or turned is cabled to each neighbor, in place of any cable that the
   neighbor's connector had.
 - Panels that touch without a cable are no fault, as long as each is connected to the anchor somehow.
