@@ -57,6 +57,7 @@ and the anchor's top is the picture's top. `#` starts a comment.
 | `anchor B` | Makes another panel the anchor. |
 | `cable A.right B.top` | Joins any two connectors, in place of the cables that they had. |
 | `unplug A.right` | Removes a cable. |
+| `replug A.right A.top` | Exchanges the plugs in two connectors of one panel, which keeps its power. One may be empty. |
 | `loss 30` | Loses that percentage of messages from now on. |
 | `wait 5` | Lets ticks pass, so that the next change can come in the middle of a survey. |
 | `show` | Waits for the wall to settle, and draws it. The end of the file does so too. |
@@ -95,8 +96,9 @@ Proved at all times:
   that are neighbors on a panel, or meet at a seam, are neighbors in the picture.
 - An action that isn't refused leaves its panels, its cable or the anchor as was asked. A panel that's
   removed, turned, swapped or rebooted loses its picture, and no other panel moves or goes dark.
-- No action but `cable` can miscable a wall, and time alone changes no cable. No message outlives its
-  cable. The anchor, if there is one, hangs on the wall.
+  A `replug` exchanges its two plugs, and moves no other.
+- No action but `cable` and `replug` can miscable a wall, and time alone changes no cable. No message
+  outlives its cable. The anchor, if there is one, hangs on the wall.
 - After carrying out a file, the command exits with 0 exactly when its last report found the wall sound,
   provided that its output could be written.
 

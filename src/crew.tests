@@ -52,6 +52,14 @@ pub fn Crew.apply(edit self, action: Action) -> List<Serial>? {
       if not @cables.has(pulled) { return none }
       @pull_cables(end => end == pulled)
     }
+    :replug(first, second) => {
+      (a, b) = (try @end_of(first), try @end_of(second))
+      if a.panel != b.panel or a == b or not (@cables.has(a) or @cables.has(b)) { return none }
+      moves = Map.of_pairs([(a, b), (b, a)])
+      @cables = Map.of_pairs(
+        @cables.map((near, far) => (moves.get(near) else near, moves.get(far) else far))
+      )
+    }
   }
 
   []

@@ -59,6 +59,24 @@ test "a fault that's mended is forgotten" with scenarios {
   with_tool(() => expect_report(input, 0, "Contradiction: "))
 }
 
+test "a replug in mid-survey acts as the cable lines that give the same cabling" with scenarios {
+  start = "row A^ B^\nrow C^ D^\ncable D.right D.bottom\nwait 6\n"
+  alike: List<(Text, Text)> = [
+    ("replug A.right A.bottom", "cable A.right C.top\ncable A.bottom B.left"),
+    ("replug B.top B.left", "cable B.top A.right"),
+    ("replug B.left B.top", "cable B.top A.right"),
+    ("replug D.top D.right", "cable D.top D.bottom\ncable D.right B.bottom"),
+    ("replug D.right D.bottom", "cable D.bottom D.right"),
+  ]
+  options = "--loss 30 --delay 3"
+  with_tool(
+    () => for (replug, cables) in alike {
+      outcome = run_command(options, input: start + replug)
+      expect outcome.exit_code == 1 and outcome == run_command(options, input: start + cables)
+    }
+  )
+}
+
 test "a last show isn't printed twice" with scenarios {
   with_tool(() => {
     expect run_command("", input: "{stage}show\n").stdout == stage_output
@@ -99,13 +117,18 @@ test "the same file and options give the same output, and each option counts" wi
 }
 
 test "a mistake after a show is explained, and nothing is drawn" with scenarios {
-  keywords = "row, hang, remove, swap, turn, reboot, anchor, cable, unplug, loss, wait, show"
+  keywords =
+    "row, hang, remove, swap, turn, reboot, anchor, cable, unplug, replug, loss, wait, show"
   mistakes: List<(Text, Text)> = [
     ("hang A^ 5 5", "A is already on the wall"),
     ("hang C^ 1 0", "B already hangs in that place"),
     ("swap A A", "a swap needs two different panels"),
     ("cable A.top A.top", "a cable needs two different connectors"),
     ("unplug A.top", "A.top has no cable"),
+    ("replug A.right B.left", "a replug needs two different connectors of one panel"),
+    ("replug A.right A.right", "a replug needs two different connectors of one panel"),
+    ("replug A.top A.left", "neither A.top nor A.left has a cable"),
+    ("replug C.top C.left", "C isn't on the wall"),
     ("dim A", "expected one of {keywords}, but found \"dim\""),
   ]
   with_tool(

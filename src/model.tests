@@ -44,6 +44,11 @@ pub fn random_cable(edit rng: random.Rng) -> Action {
   :cable(random_socket(edit rng), random_socket(edit rng))
 }
 
+pub fn random_replug(edit rng: random.Rng) -> Action {
+  socket = random_socket(edit rng)
+  :replug(socket, Socket { ..socket, connector: pick(edit rng, Connector.all) })
+}
+
 // Returns any action that can't miscable a wall. P12 and P13 are spares.
 pub fn random_change(edit rng: random.Rng) -> Action {
   name = "P{rng.below(14)}"

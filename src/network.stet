@@ -140,6 +140,37 @@ pub fn Network.unplug(edit self, near: End) {
   drop_packets(edit @in_flight, near, far)
 }
 
+// Whether the plugs in `a` and `b` have changed places, and every other plug is where it was.
+pub spec fn is_replugged(before: Map<End, End>, after: Map<End, End>, a: End, b: End) -> Bool {
+  every near: End {
+    if before.get(exchanged(near, a, b)) is some(far) {
+      after.get(near) == exchanged(far, a, b)
+    } else {
+      not after.has(near)
+    }
+  }
+}
+
+spec fn exchanged(end: End, a: End, b: End) -> End {
+  if end == a { b } else if end == b { a } else { end }
+}
+
+// Exchanges the plugs in two connectors, either of which may be empty.
+pub fn Network.replug(edit self, a: End, b: End) {
+  require a != b
+  claim is_replugged(old @cables, @cables, a, b)
+
+  (beyond_a, beyond_b) = (@cables.get(a), @cables.get(b))
+  if beyond_a == b {
+    // They're the two ends of one cable.
+    @plug(a, b)
+    return
+  }
+
+  if beyond_a is some(far) { @plug(b, far) }
+  if beyond_b is some(far) { @plug(a, far) }
+}
+
 fn drop_packets(edit in_flight: Map<Int, List<Packet>>, a: End, b: End) {
   claim in_flight.keys() == (old in_flight).keys()
   claim every arrival, packets in in_flight {

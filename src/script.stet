@@ -22,6 +22,7 @@ table Keyword | usage: Str {
   anchor      | "anchor A"
   cable       | "cable A.right B.left"
   unplug      | "unplug A.right"
+  replug      | "replug A.right A.bottom"
   loss        | "loss PERCENT"
   wait        | "wait TICKS"
   show        | "show"
@@ -75,6 +76,7 @@ fn parse_line(words: [Str], edit next_row: Int) -> List<Step> {
     (:anchor, [panel]) => :act(:anchor(name(panel)))
     (:cable, [first, second]) => :act(:cable(socket(first), socket(second)))
     (:unplug, [word]) => :act(:unplug(socket(word)))
+    (:replug, [first, second]) => :act(:replug(socket(first), socket(second)))
     (:loss, [word]) => :loss(percent(word))
     (:wait, [word]) => :wait(ticks(word))
     (:show, []) => :show

@@ -50,6 +50,7 @@ test "each other kind of line" {
   expect steps("turn A<") == [:act(:turn("A", :left))]
   expect steps("reboot A\nanchor B") == [:act(:reboot("A")), :act(:anchor("B"))]
   expect steps("cable A.top B.left\nunplug A.top") == [:act(:cable(a, b)), :act(:unplug(a))]
+  expect steps("replug A.top A.left") == [:act(:replug(a, Socket { ..a, connector: :left }))]
   expect steps("loss 100\nwait 0\nshow") == [:loss(100), :wait(0), :show]
 }
 

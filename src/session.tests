@@ -1,5 +1,5 @@
 import random
-import ./model { Rig, enough_ticks, random_cable, random_change }
+import ./model { Rig, enough_ticks, random_cable, random_change, random_replug }
 import ./wall { Socket }
 
 fn socket_text(socket: Socket) -> Text { "{socket.panel}.{socket.connector.name}" }
@@ -14,13 +14,19 @@ fn action_text(action: Action) -> Text {
     :anchor(name) => "anchor {name}"
     :cable(first, second) => "cable {socket_text(first)} {socket_text(second)}"
     :unplug(socket) => "unplug {socket_text(socket)}"
+    :replug(first, second) => "replug {socket_text(first)} {socket_text(second)}"
   }
 }
 
 // Returns an action that the model allows.
 fn possible_action(edit rng: random.Rng, rig: Rig) -> Action {
   loop {
-    action = if rng.chance(0.1) { random_cable(edit rng) } else { random_change(edit rng) }
+    action = match rng.below(10) {
+      0 => random_cable(edit rng)
+      1 => random_replug(edit rng)
+      else => random_change(edit rng)
+    }
+
     var trial = copy rig.crew
     if trial.apply(action) is not none { return action }
   }

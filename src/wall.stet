@@ -2,7 +2,7 @@
 // of this, apart from which connectors meet.
 import ./geometry { Cell, Connector, Heading, Pose }
 import ./messages { End, Serial }
-import ./network { Conditions, Network, Percent }
+import ./network { Conditions, Network, Percent, is_replugged }
 import ./panel { View }
 import ./settled
 
@@ -44,6 +44,8 @@ pub spec fn Wall.is_cabled_correctly(self) -> Bool { settled.is_cabled_correctly
 // A connector on a named panel.
 pub data Socket { panel: Text, connector: Connector }
 
+fn Socket.label(self) -> Text { "{@panel}.{@connector.name}" }
+
 // What the crew can do. A panel loses power and all its cables when it's moved or turned, and is
 // cabled correctly to each panel that it touches when it's hung.
 pub type Action =
@@ -55,6 +57,7 @@ pub type Action =
   | anchor(Text)
   | cable(Socket, Socket)
   | unplug(Socket)
+  | replug(Socket, Socket)
 
 // Why an action can't be done.
 pub type Refusal =
@@ -64,6 +67,8 @@ pub type Refusal =
   | same_panel
   | same_connector
   | no_cable(Socket)
+  | not_a_pair
+  | no_plugs(Socket, Socket)
 
 pub Refusal is Shown {
   fn text(self) -> Text {
@@ -73,7 +78,9 @@ pub Refusal is Shown {
       :not_hanging(name) => "{name} isn't on the wall"
       :same_panel => "a swap needs two different panels"
       :same_connector => "a cable needs two different connectors"
-      :no_cable(socket) => "{socket.panel}.{socket.connector.name} has no cable"
+      :no_cable(socket) => "{socket.label()} has no cable"
+      :not_a_pair => "a replug needs two different connectors of one panel"
+      :no_plugs(a, b) => "neither {a.label()} nor {b.label()} has a cable"
     }
   }
 }
@@ -133,6 +140,14 @@ spec fn Wall.has_done(self, action: Action, before: Wall) -> Bool {
       and @names.get(b.panel) == far.panel
       and b.connector == far.connector
     :unplug(socket) => @far_end(socket.panel, socket.connector) is none
+    :replug(a, b) => a.panel == b.panel
+      and @names.get(a.panel) is some(panel)
+      and is_replugged(
+        before.network.cables,
+        @network.cables,
+        End { panel, connector: a.connector },
+        End { panel, connector: b.connector },
+      )
   }
 }
 
@@ -140,7 +155,7 @@ spec fn Wall.cuts_power_to(self, action: Action, panel: Serial) -> Bool {
   match action {
     :hang(name, _) | :remove(name) | :turn(name, _) | :reboot(name) => @names.get(name) == panel
     :swap(a, b) => @names.get(a) == panel or @names.get(b) == panel
-    :anchor(_) | :cable(_, _) | :unplug(_) => false
+    :anchor(_) | :cable(_, _) | :unplug(_) | :replug(_, _) => false
   }
 }
 
@@ -155,8 +170,8 @@ pub fn Wall.apply(edit self, action: Action) {
         and @view_of(panel) == (old self).view_of(panel))
   }
 
-  // Only a `cable` line can miscable a wall.
-  claim if (old self).is_cabled_correctly() and action is not :cable(_, _) {
+  // Only a `cable` or a `replug` line can miscable a wall.
+  claim if (old self).is_cabled_correctly() and action is not (:cable(_, _) | :replug(_, _)) {
     @is_cabled_correctly()
   }
 
@@ -176,6 +191,7 @@ pub fn Wall.apply(edit self, action: Action) {
       if not @network.cables.has(end) { fail Refusal.no_cable(socket) }
       @network.unplug(end)
     }
+    :replug(first, second) => @replug(first, second)
   }
 }
 
@@ -224,6 +240,17 @@ fn Wall.turn(edit self, panel: Serial, top: Heading) {
 
   pose = @take_down(panel)
   @put_up(panel, Pose { ..pose, top })
+}
+
+fn Wall.replug(edit self, first: Socket, second: Socket) {
+  if first.panel != second.panel or first == second { fail Refusal.not_a_pair }
+
+  (a, b) = (@end_of(first), @end_of(second))
+  if not @network.cables.has(a) and not @network.cables.has(b) {
+    fail Refusal.no_plugs(first, second)
+  }
+
+  @network.replug(a, b)
 }
 
 // Returns where the panel hung.

@@ -47,6 +47,15 @@ test "each action leaves the poses, cables, anchor and pictures that the model s
   }
 }
 
+test "a replug moves just its own plugs, however tangled the wall is" (seed: Int) {
+  var rng = random.new(seed)
+  var rig = random_rig(edit rng, 11)
+  for _ in 0..rng.below(30) { rig.apply(random_cable(edit rng)) }
+  expect rig.wall.settle(enough_ticks)
+  for _ in 0..20 { rig.apply(model.random_replug(edit rng)) }
+  expect rig.wall.settle(enough_ticks)
+}
+
 test "a panel that's turned points where it was asked to, and it alone goes dark" {
   var wall = Wall(perfect)
   wall.apply(:hang("A", pose(0, 0, :up)))
