@@ -1,5 +1,6 @@
 // A plain model of what the crew's actions do, written from README.md. It reads nothing from a Wall
 // and has arithmetic of its own, so that a slip in the real code can't be in both.
+import ./cabling { Step }
 import ./geometry { Cell, Connector, Heading, Pose }
 import ./messages { End, Serial }
 import ./wall { Action, Socket }
@@ -74,6 +75,17 @@ fn Crew.end_of(self, socket: Socket) -> End? {
   End { panel: try @find(socket.panel), connector: socket.connector }
 }
 
+pub fn Crew.socket_of(self, end: End) -> Socket {
+  Socket { panel: @names[end.panel], connector: end.connector }
+}
+
+pub fn Crew.action_for(self, step: Step) -> Action {
+  match step {
+    :unplug(end) => :unplug(@socket_of(end))
+    :replug(a, b) => :replug(@socket_of(a), @socket_of(b))
+  }
+}
+
 fn Crew.pull_cables(edit self, is_pulled: fn(End) -> Bool) {
   @cables.retain((near, far) => not is_pulled(near) and not is_pulled(far))
 }
@@ -140,6 +152,12 @@ pub fn Crew.cabled_cells(self) -> Map<Serial, Cell>? {
   }
 
   Map.of_pairs(places.map((panel, place) => (panel, Cell { x: place.0, y: place.1 })))
+}
+
+// Returns none if two panels overlap, too.
+pub fn Crew.flat_cells(self) -> Map<Serial, Cell>? {
+  cells = try @cabled_cells()
+  if Set.of(cells.values()).size == cells.size { cells } else { none }
 }
 
 // Returns where a panel really hangs, as seen from another.

@@ -4,10 +4,7 @@ import ./geometry { Connector }
 import ./model { perfect, pose, random_cable, random_rig, settled_entries }
 import ./wall { Socket, Wall }
 
-fn can_lie_flat(crew: Crew) -> Bool {
-  cells = crew.cabled_cells() else return false
-  Set.of(cells.values()).size == cells.size
-}
+fn can_lie_flat(crew: Crew) -> Bool { crew.flat_cells() is not none }
 
 fn has_faults(entries: [Frozen<Entry>]) -> Bool {
   contradictions(cables(entries)).size + overlaps(placements(entries)).size > 0

@@ -1,6 +1,7 @@
 // Random walls, each kept beside the plain model in crew.tests, which says what its panels should
 // discover.
 import random
+import ./cabling { Cabling }
 import ./crew { Crew }
 import ./geometry { Bounds, Cell, Connector, Heading, Pose }
 import ./messages { Entry, Serial }
@@ -49,6 +50,21 @@ pub fn random_replug(edit rng: random.Rng) -> Action {
   :replug(socket, Socket { ..socket, connector: pick(edit rng, Connector.all) })
 }
 
+// Returns a random wall with any anchor, and up to `max_mistakes` in its cabling.
+pub fn tangled_rig(edit rng: random.Rng, count: Size, max_mistakes: Size) -> Rig {
+  var rig = random_rig(edit rng, count)
+  rig.apply(:anchor(pick(edit rng, rig.crew.names)))
+  for _ in 0..max_mistakes {
+    rig.apply(match rng.below(4) {
+      0 => random_cable(edit rng)
+      1 => :unplug(random_socket(edit rng))
+      else => random_replug(edit rng)
+    })
+  }
+
+  rig
+}
+
 // Returns any action that can't miscable a wall. P12 and P13 are spares.
 pub fn random_change(edit rng: random.Rng) -> Action {
   name = "P{rng.below(14)}"
@@ -84,9 +100,18 @@ pub fn Rig.apply(edit self, action: Action) {
 
 pub fn settled_entries(edit wall: Wall) -> List<Frozen<Entry>> {
   expect wall.settle(enough_ticks)
-  findings =
-    wall.network.panels[0].findings() else panic("the anchor of a settled wall has findings")
+  findings = wall.network.panels[anchor_of(wall)].findings()
+    else panic("the anchor of a settled wall has findings")
   findings.entry_list()
+}
+
+fn anchor_of(wall: Wall) -> Serial {
+  wall.network.anchor else panic("the test's wall has an anchor")
+}
+
+pub fn surveyed_cabling(edit wall: Wall) -> Cabling {
+  entries = settled_entries(edit wall)
+  Cabling(anchor_of(wall), entries)
 }
 
 pub fn bounds_of(cells: [Cell]) -> Bounds {
