@@ -16,6 +16,14 @@ pub fn Step.first_end(self) -> End {
   }
 }
 
+// Pulls come before replugs, and each kind is in the order of its connectors.
+pub fn Step.rank(self) -> (Int, (Int, Int), Int) {
+  match self {
+    :unplug(end) => (0, end.rank(), 0)
+    :replug(first, second) => (1, first.rank(), Int(second.connector))
+  }
+}
+
 // Where a plug is now, and which one is at the other end of its cable.
 type PlugState { connector: Connector, mate: Plug, is_pulled: Bool = false }
 

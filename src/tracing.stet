@@ -7,6 +7,9 @@ import ./messages { End, Serial }
 // It stays a fault until one of those plugs is pulled or moved.
 pub data Conflict { noticed_at: Serial, plugs: List<Plug> }
 
+// A panel can be listed more than once.
+pub fn Conflict.panels(self) -> List<Serial> { @plugs.map(plug => plug.panel) }
+
 pub type Trace {
   pub readonly poses: Map<Serial, Pose>,  // in the order that the panels were reached
   pub readonly conflict: Conflict?,
