@@ -63,6 +63,11 @@ pub fn Cabling.mate(self, plug: Plug) -> Plug {
   @state(plug)?.mate else panic("a plug has a cable")
 }
 
+// Whether a connector has no plug in it now.
+pub fn Cabling.is_free(self, end: End) -> Bool {
+  Connector.all.all(connector => @link(End { ..end, connector })?.near != end.connector)
+}
+
 fn Cabling.state(self, plug: Plug) -> PlugState? { @plugs[plug.panel][Int(plug.connector)] }
 
 // Returns the steps that would pull a plug's cable, or move the plug from where it was found.

@@ -12,6 +12,7 @@ data Options {
   seed: Int = 1,            // chooses which messages are lost or late
   pixels: PanelPixels = 5,  // the pixels along a panel's edge
   ticks: Size = 100_000,    // how long to wait for the wall to settle
+  repair: Bool,             // say which plugs to move, after each report
 }
 
 Options is cli.Cli { file as "FILE" }
@@ -36,7 +37,13 @@ fn main() -> u8 {
   text = input.utf8() else return io.report(2, "tiles: the wall file isn't UTF-8")
 
   conditions = Conditions { seed: options.seed, loss: options.loss, max_delay: options.delay }
-  settings = Settings { conditions, resolution: options.pixels, max_ticks: options.ticks }
+  settings = Settings {
+    conditions,
+    resolution: options.pixels,
+    max_ticks: options.ticks,
+    wants_advice: options.repair,
+  }
+
   verdict = session.run(text, settings, line => Console.print(line)) catch e {
     return io.report(2, "tiles: line {e.number}: {system.unquoted_line(e.reason)}")
   }

@@ -157,3 +157,208 @@ test "a comment doesn't hide the lines after it, if they end with a carriage ret
   input = "row A^ B^  # the top\rrow C^ D^\rcable A.left B.right\r"
   with_tool(() => expect_report(input, 1, "\nContradiction: "))
 }
+
+fn is_advice(paragraph: Str) -> Bool {
+  ["Repair 1 of ", "No repair of ", "The connected "].any(start => paragraph.starts_with(start))
+}
+
+// Checks the advice in all of a file's reports, and that nothing else depends on asking for it.
+fn expect_advice(input: Str, exit_code: Int, advice: Str, options: Str = "") {
+  with_tool(() => {
+    outcome = run_command("--repair {options}", input: input)
+    expect outcome.exit_code == exit_code and outcome.stderr == ""
+
+    paragraphs = outcome.stdout.trim_suffix("\n").split_text("\n\n")
+    expect paragraphs.filter(each => is_advice(each)).join("\n\n") == advice
+    stdout = paragraphs.filter(each => not is_advice(each)).join("\n\n") + "\n"
+    expect run_command(options, input: input) == CommandResult { ..outcome, stdout }
+  })
+}
+
+test "two crossed plugs have one repair" with scenarios {
+  input = """
+    row A^ B> Cv D^
+    row E< F^ G^ H>
+    row I^ J^ K< Lv
+    replug F.right F.bottom
+    """
+  advice = """
+    Repair 1 of 1:
+      replug F.right F.bottom  # F^ at (1,1)
+    """
+  expect_advice(input, 1, advice)
+}
+
+test "both repairs are listed if cables can't show which way a panel points" with scenarios {
+  input = """
+    row A^ B> Cv
+    row D< E^ F>
+    row G^ Hv I<
+    replug E.left E.right
+    show
+    replug E.right E.left  # E^ at (1,1)
+    """
+  advice = """
+    Repair 1 of 2:
+      replug E.top E.bottom  # Ev at (1,1)
+    Repair 2 of 2:
+      replug E.right E.left  # E^ at (1,1)
+
+    The connected panels need no repair.
+    """
+  expect_advice(input, 0, advice)
+}
+
+test "two crossed cables are pulled and run again, on a poor network" with scenarios {
+  input = """
+    row A^ B^ C^ D^
+    row E^ F^ G^ H^
+    row I^ J^ K^ L^
+    row M^ N^ O^ P^
+    cable F.right K.left
+    cable J.right G.left
+    """
+  advice = """
+    Repair 1 of 1:
+      unplug F.right  # F^ at (1,1)
+      unplug G.left  # G^ at (2,1)
+      cable F.right G.left  # F^ at (1,1)
+      cable J.right K.left  # J^ at (1,2)
+    """
+  expect_advice(input, 1, advice, "--loss 30 --delay 4 --seed 7")
+}
+
+test "a sound wall is told of a forgotten cable" with scenarios {
+  input = """
+    row A^ B> Cv
+    row D< Ev F>
+    unplug E.bottom
+    """
+  advice = """
+    Repair 1 of 1:
+      cable B.right E.bottom  # B> at (1,0)
+    """
+  expect_advice(input, 0, advice)
+}
+
+test "advice can replug the anchor and ignores what's cut off, but needs an anchor" with scenarios {
+  input = """
+    row A^ B^ C^ D^ . Z^
+    row E^ F^ G> H^
+    row I^ J^ K^ L^
+    replug A.right A.top
+    replug G.top G.right
+    cable E.left L.right
+    show
+    remove A
+    """
+  advice = """
+    Repair 1 of 2:
+      unplug E.left  # E^ at (0,1)
+      replug A.top A.right  # A^ at (0,0)
+      replug G.top G.right  # G> at (2,1)
+    Repair 2 of 2:
+      unplug E.left  # E< at (1,3)
+      replug A.right A.bottom  # A^ at (0,3)
+      replug G.top G.right  # G^ at (1,1)
+    """
+  expect_advice(input, 1, advice)
+}
+
+test "the first 20 repairs are listed, and all are counted" with scenarios {
+  input = """
+    row A^ B^ C^ D^ E^ F^ G^ H^ I^
+    replug C.right C.bottom
+    replug E.right E.bottom
+    replug G.right G.bottom
+    """
+  advice = """
+    Repair 1 of 27:
+      replug B.top B.right  # B^ at (1,1)
+      cable B.bottom I.bottom  # B^ at (1,1)
+    Repair 2 of 27:
+      replug B.top B.left  # B< at (1,1)
+      cable B.left I.bottom  # B< at (1,1)
+    Repair 3 of 27:
+      replug B.right B.bottom  # B^ at (2,1)
+      cable A.top H.bottom  # A^ at (1,1)
+      cable A.bottom D.bottom  # A^ at (1,1)
+      cable A.left F.bottom  # A^ at (1,1)
+      cable B.top I.bottom  # B^ at (2,1)
+    Repair 4 of 27:
+      replug B.bottom B.left  # B> at (2,1)
+      cable A.top H.bottom  # A^ at (1,1)
+      cable A.bottom D.bottom  # A^ at (1,1)
+      cable A.left F.bottom  # A^ at (1,1)
+      cable B.left I.bottom  # B> at (2,1)
+    Repair 5 of 27:
+      replug C.top C.bottom  # C^ at (2,2)
+    Repair 6 of 27:
+      replug C.top C.left  # C< at (2,0)
+    Repair 7 of 27:
+      replug C.right C.bottom  # C^ at (2,0)
+    Repair 8 of 27:
+      replug C.right C.left  # Cv at (2,2)
+    Repair 9 of 27:
+      replug C.bottom C.left  # C> at (2,2)
+    Repair 10 of 27:
+      replug D.top D.right  # D> at (2,1)
+    Repair 11 of 27:
+      replug D.top D.left  # D^ at (2,1)
+    Repair 12 of 27:
+      replug E.top E.bottom  # E> at (2,2)
+    Repair 13 of 27:
+      replug E.top E.left  # E^ at (2,2)
+    Repair 14 of 27:
+      replug E.right E.bottom  # E> at (2,2)
+    Repair 15 of 27:
+      replug E.right E.left  # E< at (2,2)
+    Repair 16 of 27:
+      replug E.bottom E.left  # Ev at (2,2)
+    Repair 17 of 27:
+      replug F.top F.right  # Fv at (2,2)
+    Repair 18 of 27:
+      replug F.top F.left  # F> at (2,2)
+    Repair 19 of 27:
+      replug G.top G.bottom  # Gv at (0,2)
+    Repair 20 of 27:
+      replug G.top G.left  # G> at (2,2)
+    """
+  expect_advice(input, 1, advice)
+}
+
+test "five steps are too many, and four aren't" with scenarios {
+  input = """
+    row A0^ A1^ A2^ A3^ A4^ A5^ A6^ A7^ A8^ A9^ A10^
+    row B0^ B1^ B2^ B3^ B4^ B5^ B6^ B7^ B8^ B9^ B10^
+    row C0^ C1^ C2^ C3^ C4^ C5^ C6^ C7^ C8^ C9^ C10^
+    replug B1.top B1.right
+    replug B3.top B3.right
+    replug B5.top B5.right
+    replug B7.top B7.right
+    replug B9.top B9.right
+    show
+    replug B9.top B9.right
+    """
+  advice = """
+    No repair of 4 steps or fewer.
+
+    Repair 1 of 1:
+      replug B1.top B1.right  # B1^ at (1,1)
+      replug B3.top B3.right  # B3^ at (3,1)
+      replug B5.top B5.right  # B5^ at (5,1)
+      replug B7.top B7.right  # B7^ at (7,1)
+    """
+  expect_advice(input, 1, advice)
+}
+
+test "a wall that doesn't settle gets no advice, and nor does bad input" with scenarios {
+  with_tool(() => {
+    options = "stage --loss 100 --ticks 50"
+    expect run_command("{options} --repair") == run_command(options)
+
+    input = "row A^ B^\nrow C^ D^\nshow\nreplug A.right B.bottom\n"
+    stderr = "tiles: line 4: a replug needs two different connectors of one panel\n"
+    expect run_command("--repair", input: input) == CommandResult { exit_code: 2, stderr }
+  })
+}

@@ -112,9 +112,9 @@ fn cable_text(wall: Wall, cable: Cable) -> Text {
   "{end_text(wall, cable.near)}-{end_text(wall, cable.far)}"
 }
 
-fn end_text(wall: Wall, end: End) -> Text { "{wall.name_of(end.panel)}.{end.connector.name}" }
+pub fn end_text(wall: Wall, end: End) -> Text { "{wall.name_of(end.panel)}.{end.connector.name}" }
 
-fn pose_text(wall: Wall, panel: Serial, pose: Pose, bounds: Bounds) -> Text {
+pub fn pose_text(wall: Wall, panel: Serial, pose: Pose, bounds: Bounds) -> Text {
   "{wall.name_of(panel)}{pose.top.arrow} at {cell_text(pose.cell, bounds)}"
 }
 

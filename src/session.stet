@@ -1,11 +1,17 @@
 // Carries out a wall file.
+import ./advice
 import ./network { Conditions }
 import ./pixels { Resolution }
 import ./report
 import ./script { BadLine, Line }
 import ./wall { Action, Wall }
 
-pub data Settings { conditions: Conditions, resolution: Resolution, max_ticks: Int }
+pub data Settings {
+  conditions: Conditions,
+  resolution: Resolution,
+  max_ticks: Int,
+  wants_advice: Bool = false,
+}
 
 pub type Verdict = sound | faulty | unsettled
 
@@ -54,5 +60,7 @@ fn show(edit wall: Wall, settings: Settings, print: fn(Str)) -> Verdict {
     return :unsettled
   }
 
-  if report.print_report(wall, settings.resolution, print) { :sound } else { :faulty }
+  is_sound = report.print_report(wall, settings.resolution, print)
+  if settings.wants_advice { advice.print_advice(wall, print) }
+  if is_sound { :sound } else { :faulty }
 }
