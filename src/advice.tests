@@ -1,0 +1,89 @@
+import random
+import ./model { Rig, enough_ticks, perfect, pick, pose, random_change, random_replug, tangled_rig }
+import ./geometry { Heading }
+import ./script
+
+fn settled_advice(edit wall: Wall) -> List<Text> {
+  expect wall.settle(enough_ticks)
+  var lines = List<Text>()
+  print_advice(wall, line => lines.push(line))
+  lines
+}
+
+// Returns the lines under each repair's title.
+fn listed_repairs(advice: [Text]) -> List<List<Text>> {
+  var repairs = List<List<Text>>()
+  for line in advice {
+    if line.starts_with("Repair ") { repairs.push([]) }
+    if line.starts_with("  ") { repairs[repairs.size - 1].push(line) }
+  }
+
+  repairs
+}
+
+// Describes each connected panel as it shows itself.
+fn shown_places(rig: Rig) -> List<Text> {
+  rig.crew.connected().map(panel => {
+    view = rig.wall.network.panels[panel].view else panic("a connected panel is lit")
+    (at, bounds) = (view.fix.pose, view.outline.bounds)
+    "{rig.crew.names[panel]}{at.top.arrow} at ({at.cell.x - bounds.left},{at.cell.y - bounds.top})"
+  })
+}
+
+fn expect_to_mend(take rig: Rig, lines: [Text]) {
+  connected = rig.crew.connected()
+  for line in script.parse(lines.join("\n")) {
+    :act(action) = line.step else panic("a repair has only actions")
+    expect rig.crew.apply(action) is not none
+    rig.wall.apply(action)
+  }
+
+  cells = rig.crew.flat_cells() else panic("a contradiction or an overlap is left")
+  expect Set.of(cells.keys()) == Set.of(connected)
+
+  // Each two panels that touch now have a cable.
+  places = Set.of(cells.values())
+  seams = cells.values().sum(cell => Heading.all.count(heading => places.has(cell.step(heading))))
+  expect rig.crew.cables.count((end, _) => cells.has(end.panel)) == seams
+
+  expect settled_advice(edit rig.wall) == ["", "The connected panels need no repair."]
+  shown = shown_places(rig)
+  for line in lines {
+    (instruction, some(comment)) = line.cut_text("  # ") else panic("each line has a comment")
+    name = instruction.words().list()[1].cut('.').0
+    expect shown.has(comment) and Heading.all.any(top => comment.starts_with("{name}{top.arrow}"))
+  }
+}
+
+test "each listed repair is accepted, mends the wall and has true comments" (seed: Int) {
+  var rng = random.new(seed)
+  (count, mistakes) = (8 + rng.below(5), rng.below(8))
+  var rig = tangled_rig(edit rng, count, mistakes)
+  rig.apply(random_change(edit rng))
+  advice = settled_advice(edit rig.wall)
+  rig.wall.set_loss(0)
+  for lines in listed_repairs(advice) { expect_to_mend(copy rig, lines) }
+}
+
+test "advice depends on the cables alone, and not on the network or where panels hang" (seed: Int) {
+  var rng = random.new(seed)
+  var rig = tangled_rig(edit rng, 12, 3)
+  for _ in 0..3 {
+    for _ in 0..rng.below(40) { rig.wall.tick() }
+    rig.apply(random_replug(edit rng))
+  }
+
+  crew = rig.crew
+  var scattered = Wall(perfect)
+  for panel, name in crew.names {
+    scattered.apply(:hang(name, pose(2 * panel, 0, pick(edit rng, Heading.all))))
+    if crew.anchor == panel { scattered.apply(:anchor(name)) }
+  }
+
+  for near, far in crew.cables {
+    scattered.apply(:cable(crew.socket_of(near), crew.socket_of(far)))
+  }
+
+  expected = settled_advice(edit scattered)
+  expect settled_advice(edit rig.wall) == expected
+}
