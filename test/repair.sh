@@ -1,0 +1,59 @@
+#!/bin/sh
+# Runs the built program, $PROGRAM, at the limits that README.md gives for --repair.
+set -eu
+
+# Prints a filled wall of $1 columns and $2 rows.
+wall() {
+  awk -v columns="$1" -v rows="$2" 'BEGIN {
+    for (y = 0; y < rows; y++) {
+      printf "row"
+      for (x = 0; x < columns; x++) printf " P%d_%d^", x, y
+      print ""
+    }
+  }'
+}
+
+# Prints a line for each argument, which is a column, a row and two connectors, with commas between.
+replugs() {
+  printf '%s\n' "$@" | awk -F, '{
+    panel = "P" $1 "_" $2
+    printf "  replug %s.%s %s.%s  # %s^ at (%d,%d)\n", panel, $3, panel, $4, panel, $1, $2
+  }'
+}
+
+# Writes the advice on a faulty wall of $1 by $2, which has the other arguments as its replugs.
+advise() {
+  wall "$1" "$2" > faulty.wall
+  shift 2
+  replugs "$@" >> faulty.wall
+  code=0
+  timeout 10 "$PROGRAM" faulty.wall --repair > report || code=$?
+  [ "$code" = 1 ]
+  awk -v RS= '{ last = $0 } END { print last }' report > advice
+}
+
+expect_undone() {
+  advise "$@"
+  shift 2
+  tr -d '\n' < advice | grep -qF ":$(replugs "$@" | tr -d '\n')"
+}
+
+expect_undone 100 100 1,1,top,right
+expect_undone 100 100 99,99,top,right
+expect_undone 32 18 3,2,top,right 28,4,right,left 15,9,bottom,left 6,16,top,bottom
+expect_undone 32 18 15,8,top,right 16,8,right,bottom 15,9,top,left 16,9,bottom,left
+expect_undone 32 18 0,0,right,bottom 31,0,top,left 0,17,top,bottom 31,17,top,left
+
+# Of thousands of random walls, these took the most effort, which was under a twentieth of the limit.
+expect_undone 32 18 1,14,right,bottom 1,15,right,bottom 1,16,right,left 0,17,top,bottom
+expect_undone 32 18 30,15,top,bottom 31,15,right,bottom 30,16,top,right 31,17,top,right
+
+advise 32 18 30,15,top,bottom 31,15,bottom,left 30,16,top,left 30,17,top,bottom 31,17,top,bottom
+[ "$(cat advice)" = 'No repair of 4 steps or fewer.' ]
+
+# A row that curls up in four places has too many best repairs to lay them all out.
+curls=$(for x in 100 200 300 400; do
+  for bend in $x $((x + 2)) $((x + 4)); do echo "$bend,0,right,bottom"; done
+done)
+advise 500 1 $curls
+[ "$(cat advice)" = 'Gave up looking for a repair.' ]
