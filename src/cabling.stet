@@ -1,6 +1,6 @@
 // A copy of the surveyed cables, on which the steps of a repair can be tried. It leaves out the
 // survey's poses and paths, since those depend on the messages' timing.
-import ./geometry { Connector }
+import ./geometry { Connector, Pose, touch }
 import ./messages { End, Entry, Serial }
 
 // A plug is known by the connector where the survey found it, even after a step has moved it. So
@@ -51,8 +51,17 @@ pub fn Cabling.new(anchor: Serial, entries: [Frozen<Entry>]) -> Cabling {
 // A cable as it runs now, from the connector `near` to the plug `mate`, which is in `far`.
 pub data Link { near: Connector, mate: Plug, far: Connector }
 
+pub spec fn Cabling.has_link(self, plug: Plug, link: Link) -> Bool {
+  @plugs.get(plug.panel) is some(here)
+    and @plugs.get(link.mate.panel) is some(there)
+    and here[Int(plug.connector)] == PlugState { connector: link.near, mate: link.mate }
+    and there[Int(link.mate.connector)]?.connector == link.far
+}
+
 // Returns none if the survey found no such plug, or its cable has been pulled.
 pub fn Cabling.link(self, plug: Plug) -> Link? {
+  claim every link: Link { (result == link) == @has_link(plug, link) }
+
   state = try @state(plug)
   if state.is_pulled { return none }
   far = @state(state.mate) else panic("a survey finds both ends of a cable")

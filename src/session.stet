@@ -54,6 +54,7 @@ fn act(edit wall: Wall, action: Action, line_number: Int) {
 fn show(edit wall: Wall, settings: Settings, print: fn(Str)) -> Verdict {
   claim (result == :unsettled) == not wall.network.is_settled()
   claim (result == :sound) == (wall.network.is_settled() and report.is_sound(wall))
+  claim if result == :unsettled or not settings.wants_advice { advice.print_advice never called }
 
   if not wall.settle(settings.max_ticks) {
     print("The wall hasn't settled by tick {wall.network.now}. Lower the loss or raise --ticks.")

@@ -1,6 +1,6 @@
 // Follows cables from one panel, to find where they put the others, or why they can't be right.
-import ./cabling { Cabling, Plug }
-import ./geometry { Cell, Connector, Pose, origin }
+import ./cabling { Cabling, Link, Plug }
+import ./geometry { Cell, Connector, Pose, origin, touch }
 import ./messages { End, Serial }
 
 // The plugs along a loop that disagrees, or along a path between two panels that land on one place.
@@ -15,15 +15,79 @@ pub type Trace {
   pub readonly conflict: Conflict?,
 }
 
+spec fn ends_touch(poses: Map<Serial, Pose>, plug: Plug, link: Link) -> Bool {
+  poses.get(plug.panel) is some(here)
+    and poses.get(link.mate.panel) is some(there)
+    and touch(here, link.near, there, link.far)
+}
+
+spec fn is_checked(
+  cabling: Cabling,
+  poses: Map<Serial, Pose>,
+  avoided: Set<Serial>,
+  plug: Plug,
+) -> Bool {
+  every link: Link {
+    if cabling.has_link(plug, link) {
+      avoided.has(link.mate.panel) or ends_touch(poses, plug, link)
+    }
+  }
+}
+
+spec fn lie_apart(poses: Map<Serial, Pose>) -> Bool {
+  every a, here in poses {
+    every b, there in poses { a == b or here.cell != there.cell }
+  }
+}
+
+// Whether the poses are seen from the anchor, and hold every panel, with no contradiction or
+// overlap.
+pub spec fn is_sound_layout(cabling: Cabling, poses: Map<Serial, Pose>) -> Bool {
+  poses.get(cabling.anchor) == origin
+    and lie_apart(poses)
+    and every panel in cabling.panels { poses.has(panel) }
+    and every plug: Plug {
+      every link: Link {
+        if poses.has(plug.panel) and cabling.has_link(plug, link) { ends_touch(poses, plug, link) }
+      }
+    }
+}
+
 // Spreads from `start`, around the `avoided` panels, and stops at the nearest conflict.
 pub fn follow(cabling: Cabling, start: Serial, avoided: Set<Serial>) -> Trace {
+  claim result.poses.get(start) == origin and lie_apart(result.poses)
+  claim every plug: Plug {
+    if result.conflict is none and result.poses.has(plug.panel) {
+      is_checked(cabling, result.poses, avoided, plug)
+    }
+  }
+
   var poses = Map<Serial, Pose>(), occupants = Map<Cell, Serial>(), arrivals = Map<Serial, Plug>()
   poses[start] = origin
   occupants[origin.cell] = start
   var done = 0
   while done < poses.size {
+    invariant poses.get(start) == origin
+    invariant every each, at in poses { occupants.get(at.cell) == each }
+    invariant every each: Plug {
+      if poses.position(each.panel) is some(order) and order < done {
+        is_checked(cabling, poses, avoided, each)
+      }
+    }
+
     (panel, pose) = (copy poses.key_at(done), copy poses.value_at(done))
-    for connector in Connector.all {
+    for index, connector in Connector.all {
+      invariant poses.get(start) == origin
+        and poses.get(panel) == pose
+        and poses.position(panel) == done
+      invariant every each, at in poses { occupants.get(at.cell) == each }
+      invariant every each: Plug {
+        if poses.position(each.panel) is some(order)
+            and (order, Int(each.connector)) < (done, index) {
+          is_checked(cabling, poses, avoided, each)
+        }
+      }
+
       plug = End { panel, connector }
       link = cabling.link(plug) else continue
       neighbor = link.mate.panel
@@ -78,6 +142,8 @@ fn way_back(cabling: Cabling, arrivals: Map<Serial, Plug>, from: Serial) -> List
 // Returns each panel's pose as seen from the anchor, or none if there's a contradiction, an overlap
 // or a panel that's cut off.
 pub fn lay_out(cabling: Cabling) -> Map<Serial, Pose>? {
+  claim if result is some(found) { is_sound_layout(cabling, found) }
+
   Trace { poses, conflict } = follow(cabling, cabling.anchor, Set())
   if conflict is none and cabling.panels.all(panel => poses.has(panel)) { poses } else { none }
 }
