@@ -2,8 +2,8 @@
 
 Square light panels, hung in any order and any way up, work out where they are from the edges that
 they touch. Each knows only which of its four connectors meets which of a neighbor's. This command
-simulates them on a network that loses, delays and reorders messages, draws what they discover, and
-lists impossible cabling.
+simulates them on a network that loses, delays and reorders messages, draws what they discover, lists
+impossible cabling, and says which plugs to move.
 
     stet build
     tmp/main examples/stage.wall
@@ -36,7 +36,7 @@ No contradictions or overlaps.
 Try also a wall that's repaired on a slow network, and one with two plugs crossed:
 
     tmp/main examples/repairs.wall --delay 8 --seed 7
-    tmp/main examples/crossed.wall
+    tmp/main examples/crossed.wall --repair
 
 With no file, it reads standard input, and `--help` lists the options. The exit code describes the wall
 as the file leaves it: 0 if it's sound, 1 if it has a fault, a panel that's cut off or no anchor, and 3
@@ -61,6 +61,39 @@ and the anchor's top is the picture's top. `#` starts a comment.
 | `loss 30` | Loses that percentage of messages from now on. |
 | `wait 5` | Lets ticks pass, so that the next change can come in the middle of a survey. |
 | `show` | Waits for the wall to settle, and draws it. The end of the file does so too. |
+
+## Repairs
+
+`--repair` ends each drawn report with advice, in lines that can be added to the wall file at that point.
+It changes nothing else. The advice comes only from the cables that the survey found, so it ignores
+panels that are cut off, and is the same whatever the loss, delay and seed.
+
+```text
+Repair 1 of 2:
+  replug E.top E.bottom  # Ev at (1,1)
+Repair 2 of 2:
+  replug E.right E.left  # E^ at (1,1)
+```
+
+**A repair makes the cabling possible, but only the crew's eyes can confirm its arrows.** Each comment
+gives the line's first panel as the repaired wall's report would draw it, so check that on the wall.
+
+A repair pulls some cables, and then replugs some panels, once each at most. Each pull and each replug
+is a *step*. It leaves no contradiction or overlap, and cuts no panel off. The best repairs have the
+fewest steps, and among those the fewest pulls. They're all counted, and the first 20 are listed, in the
+order that their panels were first hung, and then top, right, bottom, left. Each ends with a `cable`
+line, which isn't a step, for each two panels that would touch without a cable. In their place may be:
+
+| Advice | When |
+|-|-|
+| `The connected panels need no repair.` | There's no line to list. |
+| `No repair of 4 steps or fewer.` | There's none that short. Longer ones aren't looked for. |
+| `Gave up looking for a repair.` | The search passed its limit. It then lists none of what it had found. |
+
+The limit is 20 million visits to panels and plugs, which takes about three seconds. A filled 32 by 18
+wall with up to four panels replugged, and 100 by 100 with one, finish well within 10 seconds: the
+hardest that was tried took under a twentieth of the limit. Long chains of panels can reach it, since
+there are so many ways to bend them.
 
 ## How the panels do it
 
@@ -101,6 +134,13 @@ Proved at all times:
   outlives its cable. The anchor, if there is one, hangs on the wall.
 - After carrying out a file, the command exits with 0 exactly when its last report found the wall sound,
   provided that its output could be written.
+- A wall gets advice only if it has settled, and advice was asked for.
+
+Checked on every call, by a check that's proved (src/repair.stet and src/tracing.stet):
+- Before a repair is listed, its steps are tried on a copy of the surveyed cables, which is then laid out
+  from the anchor. Every panel has a place of its own there, and every cable's ends touch. The ends of
+  each new cable are proved to touch too. Making the copy, trying steps on it, that a panel only gets a
+  place through cables, and the whole search are only tested.
 
 Where the proofs stop:
 - They don't say that a wall ever settles.
@@ -119,6 +159,11 @@ walls are compared with a model that keeps its own poses, cables and anchor (src
   its neighbors.
 - The report lists each contradiction, overlap and panel that's cut off, once.
 - The network loses and delays messages as was asked, and the same input gives the same output.
+- The best repairs are just those that trying every choice of steps finds, in order, on walls of up to 12
+  panels. Undoing a single replug that made a fault is among them.
+- A listed repair's lines are accepted, leave no fault or missing cable, cut nothing off and have true
+  comments. The advice depends only on the cables, and changes nothing else that's printed.
+- The search finishes at the sizes above, and gives up at its limit (test/repair.sh).
 - The loops, the hints, the drawing, the reading of wall files, and the choice among exit codes 1, 2 and 3.
 
 `slow/memory.sh tmp/main` measures memory, which is about 20 MB for 10,000 panels in any of its shapes.
