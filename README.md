@@ -76,7 +76,8 @@ Repair 2 of 2:
 ```
 
 **A repair makes the cabling possible, but only the crew's eyes can confirm its arrows.** Each comment
-gives the line's first panel as the repaired wall's report would draw it, so check that on the wall.
+gives the line's first panel as the repaired wall's report would draw it, so check that on the wall. A
+panel with three or four plugs out of place is repaired as if it were turned, so its arrow will be wrong.
 
 A repair pulls some cables, and then replugs some panels, once each at most. Each pull and each replug
 is a *step*. It leaves no contradiction or overlap, and cuts no panel off. The best repairs have the

@@ -101,6 +101,21 @@ test "undoing one replug is among the best repairs, whenever it made a fault" (s
   }
 }
 
+// Any shuffle of a panel's plugs looks like a turn and at most one replug.
+test "a panel that was replugged twice is repaired with one replug" {
+  var rig = Rig { wall: Wall(perfect) }
+  for place in 0..6 {
+    rig.apply(:hang("P{place}", pose(place % 3, place / 3, :up)))
+  }
+
+  // These move three plugs around in a circle.
+  bottom = Socket { panel: "P1", connector: :bottom }
+  rig.apply(:replug(bottom, Socket { ..bottom, connector: :left }))
+  rig.apply(:replug(bottom, Socket { ..bottom, connector: each(Connector.top, :right) }))
+  repairs = best_repairs(surveyed_cabling(edit rig.wall))
+  expect repairs == rig.crew.best_by_trying_all() and repairs[0] is [:replug(_, _)]
+}
+
 test "a search that runs out of effort gives nothing, even if it had found some" {
   var rig = Rig { wall: Wall(perfect) }
   for place in 0..9 {
