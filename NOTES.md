@@ -1,7 +1,9 @@
 # Notes
 
 ## Open questions
-None.
+1. Should a repair's comments turn with the faulty report above them, or with the repaired wall's? The
+   two differ if the repair changes how the `arrow` line's panel lies against the anchor. They turn with
+   the repaired wall's, since otherwise rules 6 and 8 would break.
 
 ## Rules that must always hold
 1. On a correctly cabled wall that has settled, every connected panel knows where it really hangs and
@@ -18,7 +20,12 @@ None.
 7. If one replug gave a correctly cabled wall a contradiction or an overlap, undoing it is listed, unless
    the list stops at 20 or the search gives up.
 8. The advice comes only from the cables that the survey found, and is the same whatever the loss, delay
-   and seed. Asking for it changes nothing else, not even the exit code.
+   and seed. An `arrow` line only turns its comments. Asking for it changes nothing else, not even the
+   exit code.
+9. On a correctly cabled wall, a true `arrow` line for any connected panel draws the connected panels
+   just as they hang, whichever is the anchor.
+10. An `arrow` line that's accepted never changes which faults are found, which plugs I'm told to move,
+    or the exit code.
 
 ## Other rules
 - A panel keeps showing its last picture until a new survey finishes, unless it loses power.
@@ -38,5 +45,7 @@ None.
 - A panel's name has only ASCII letters, digits and underscores.
 - A line ends at LF, CR, CR LF, U+0085, U+2028 or U+2029.
 - `--ticks` limits each `show`, but not a `wait`, whose every tick is simulated.
+- If only `arrow` lines follow the last `show`, the end of the file reports again without waiting, so a
+  wall that hadn't settled still hasn't.
 - A wall file with any mistake in it is refused before anything is drawn.
 - The same file and options always give the same output.
