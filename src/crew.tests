@@ -10,6 +10,7 @@ pub data Crew {
   poses: Map<Serial, Pose> = Map(),
   cables: Map<End, End> = Map(),
   anchor: Serial? = none,
+  arrow: (Serial, Heading)? = none,
 }
 
 // Returns the panels that lose power, or none if the action can't be done.
@@ -27,6 +28,7 @@ pub fn Crew.apply(edit self, action: Action) -> List<Serial>? {
     :remove(name) => {
       panel = try @find(name)
       if @anchor == panel { @anchor = none }
+      @forget_arrow_of(panel)
       return @move([(panel, none)])
     }
     :swap(first, second) => {
@@ -39,10 +41,12 @@ pub fn Crew.apply(edit self, action: Action) -> List<Serial>? {
     }
     :turn(name, top) => {
       panel = try @find(name)
+      @forget_arrow_of(panel)
       return @move([(panel, Pose { cell: @poses[panel].cell, top })])
     }
     :reboot(name) => return [try @find(name)]
     :anchor(name) => @anchor = try @find(name)
+    :arrow(name, top) => @arrow = (try @find(name), top)
     :cable(first, second) => {
       (a, b) = (try @end_of(first), try @end_of(second))
       if a == b { return none }
@@ -69,6 +73,10 @@ pub fn Crew.apply(edit self, action: Action) -> List<Serial>? {
 fn Crew.find(self, name: Text) -> Serial? {
   panel = try @names.find(name)
   if @poses.has(panel) { panel } else { none }
+}
+
+fn Crew.forget_arrow_of(edit self, panel: Serial) {
+  if @arrow is some((named, _)) and named == panel { @arrow = none }
 }
 
 fn Crew.end_of(self, socket: Socket) -> End? {

@@ -118,7 +118,7 @@ test "the same file and options give the same output, and each option counts" wi
 
 test "a mistake after a show is explained, and nothing is drawn" with scenarios {
   keywords =
-    "row, hang, remove, swap, turn, reboot, anchor, cable, unplug, replug, loss, wait, show"
+    "row, hang, remove, swap, turn, reboot, anchor, arrow, cable, unplug, replug, loss, wait, show"
   mistakes: List<(Text, Text)> = [
     ("hang A^ 5 5", "A is already on the wall"),
     ("hang C^ 1 0", "B already hangs in that place"),
@@ -129,6 +129,7 @@ test "a mistake after a show is explained, and nothing is drawn" with scenarios 
     ("replug A.right A.right", "a replug needs two different connectors of one panel"),
     ("replug A.top A.left", "neither A.top nor A.left has a cable"),
     ("replug C.top C.left", "C isn't on the wall"),
+    ("arrow C^", "C isn't on the wall"),
     ("dim A", "expected one of {keywords}, but found \"dim\""),
   ]
   with_tool(
@@ -360,5 +361,16 @@ test "a wall that doesn't settle gets no advice, and nor does bad input" with sc
     input = "row A^ B^\nrow C^ D^\nshow\nreplug A.right B.bottom\n"
     stderr = "tiles: line 4: a replug needs two different connectors of one panel\n"
     expect run_command("--repair", input: input) == CommandResult { exit_code: 2, stderr }
+  })
+}
+
+test "an arrow line needs an arrow, and a panel that's still on the wall" with scenarios {
+  with_tool(() => {
+    expect run_command("", input: "row A> B^\nshow\nremove B\narrow B^\n")
+      == CommandResult { exit_code: 2, stderr: "tiles: line 4: B isn't on the wall\n" }
+
+    wanted = "a name of letters, digits and underscores, and then ^, >, v or <"
+    stderr = "tiles: line 2: expected {wanted}, but found \"A\"\n"
+    expect run_command("", input: "row A> B^\narrow A\n") == CommandResult { exit_code: 2, stderr }
   })
 }

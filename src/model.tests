@@ -50,6 +50,11 @@ pub fn random_replug(edit rng: random.Rng) -> Action {
   :replug(socket, Socket { ..socket, connector: pick(edit rng, Connector.all) })
 }
 
+// The arrow is usually untrue.
+pub fn random_arrow(edit rng: random.Rng) -> Action {
+  :arrow("P{rng.below(12)}", pick(edit rng, Heading.all))
+}
+
 // Returns a random wall with any anchor, and up to `max_mistakes` in its cabling.
 pub fn tangled_rig(edit rng: random.Rng, count: Size, max_mistakes: Size) -> Rig {
   var rig = random_rig(edit rng, count)
@@ -65,7 +70,7 @@ pub fn tangled_rig(edit rng: random.Rng, count: Size, max_mistakes: Size) -> Rig
   rig
 }
 
-// Returns any action that can't miscable a wall. P12 and P13 are spares.
+// Returns any change that can't miscable a wall. P12 and P13 are spares.
 pub fn random_change(edit rng: random.Rng) -> Action {
   name = "P{rng.below(14)}"
   top = pick(edit rng, Heading.all)
@@ -95,6 +100,7 @@ pub fn Rig.apply(edit self, action: Action) {
   expect @wall.poses == @crew.poses
   expect network.cables == @crew.cables
   expect network.anchor == @crew.anchor
+  expect @wall.arrow.map(arrow => (arrow.panel, arrow.top)) == @crew.arrow
   expect network.panels.map(panel => panel.view) == views
 }
 

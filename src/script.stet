@@ -20,6 +20,7 @@ table Keyword | usage: Str {
   turn        | "turn A>"
   reboot      | "reboot A"
   anchor      | "anchor A"
+  arrow       | "arrow A>"
   cable       | "cable A.right B.left"
   unplug      | "unplug A.right"
   replug      | "replug A.right A.bottom"
@@ -74,6 +75,10 @@ fn parse_line(words: [Str], edit next_row: Int) -> List<Step> {
     }
     (:reboot, [panel]) => :act(:reboot(name(panel)))
     (:anchor, [panel]) => :act(:anchor(name(panel)))
+    (:arrow, [word]) => {
+      (panel, top) = turned_panel(word)
+      :act(:arrow(panel, top))
+    }
     (:cable, [first, second]) => :act(:cable(socket(first), socket(second)))
     (:unplug, [word]) => :act(:unplug(socket(word)))
     (:replug, [first, second]) => :act(:replug(socket(first), socket(second)))

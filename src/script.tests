@@ -48,6 +48,7 @@ test "each other kind of line" {
   expect steps("hang A> -1 2") == [:act(:hang("A", pose(-1, 2, :right)))]
   expect steps("remove A\nswap A B") == [:act(:remove("A")), :act(:swap("A", "B"))]
   expect steps("turn A<") == [:act(:turn("A", :left))]
+  expect steps("arrow Av") == [:act(:arrow("A", :down))]
   expect steps("reboot A\nanchor B") == [:act(:reboot("A")), :act(:anchor("B"))]
   expect steps("cable A.top B.left\nunplug A.top") == [:act(:cable(a, b)), :act(:unplug(a))]
   expect steps("replug A.top A.left") == [:act(:replug(a, Socket { ..a, connector: :left }))]
@@ -58,6 +59,8 @@ test mistake {
   "\nswap A"             => `2: expected a line like "swap A B", but found "swap A"`
   "row A"                => `1: expected a name of letters, digits and underscores, and then ^, >, v or <, but found "A"`
   "row ^"                => `1: expected a name of letters, digits and underscores, and then ^, >, v or <, but found "^"`
+  "arrow A"              => `1: expected a name of letters, digits and underscores, and then ^, >, v or <, but found "A"`
+  "arrow A >"            => `1: expected a line like "arrow A>", but found "arrow A >"`
   "reboot A^"            => `1: expected a name of letters, digits and underscores, but found "A^"`
   "unplug A.up"          => `1: expected a name and then .top, .right, .bottom or .left, but found "A.up"`
   "loss 101"             => `1: expected a percentage from 0 to 100, but found "101"`

@@ -12,6 +12,7 @@ fn action_text(action: Action) -> Text {
     :turn(name, top) => "turn {name}{top.arrow}"
     :reboot(name) => "reboot {name}"
     :anchor(name) => "anchor {name}"
+    :arrow(name, top) => "arrow {name}{top.arrow}"
     :cable(first, second) => "cable {socket_text(first)} {socket_text(second)}"
     :unplug(socket) => "unplug {socket_text(socket)}"
     :replug(first, second) => "replug {socket_text(first)} {socket_text(second)}"

@@ -6,11 +6,15 @@ import ./network { Conditions, Network, Percent, is_replugged }
 import ./panel { View }
 import ./settled
 
+// The crew's word for where a panel's top edge points. It's taken on trust.
+pub data Arrow { panel: Serial, top: Heading }
+
 pub type Wall {
   pub readonly network: Network,
   names: Map<Text, Serial> = Map(),  // in order of serial number
   pub readonly poses: Map<Serial, Pose> = Map(),
   occupants: Map<Cell, Serial> = Map(),
+  pub readonly arrow: Arrow? = none,
 }
   // No two panels hang in one place.
   claim every panel: Serial {
@@ -55,6 +59,7 @@ pub type Action =
   | turn(Text, top: Heading)
   | reboot(Text)
   | anchor(Text)
+  | arrow(Text, top: Heading)
   | cable(Socket, Socket)
   | unplug(Socket)
   | replug(Socket, Socket)
@@ -136,6 +141,7 @@ spec fn Wall.has_done(self, action: Action, before: Wall) -> Bool {
       and @is_dark(name)
     :reboot(name) => @is_dark(name)
     :anchor(name) => @names.get(name) is some(panel) and @network.anchor == panel
+    :arrow(name, top) => @names.get(name) is some(panel) and @arrow == Arrow { panel, top }
     :cable(a, b) => @far_end(a.panel, a.connector) is some(far)
       and @names.get(b.panel) == far.panel
       and b.connector == far.connector
@@ -155,7 +161,7 @@ spec fn Wall.cuts_power_to(self, action: Action, panel: Serial) -> Bool {
   match action {
     :hang(name, _) | :remove(name) | :turn(name, _) | :reboot(name) => @names.get(name) == panel
     :swap(a, b) => @names.get(a) == panel or @names.get(b) == panel
-    :anchor(_) | :cable(_, _) | :unplug(_) | :replug(_, _) => false
+    :anchor(_) | :arrow(_, _) | :cable(_, _) | :unplug(_) | :replug(_, _) => false
   }
 }
 
@@ -182,6 +188,7 @@ pub fn Wall.apply(edit self, action: Action) {
     :turn(name, top) => @turn(@find(name), top)
     :reboot(name) => @network.reboot(@find(name))
     :anchor(name) => @network.set_anchor(@find(name))
+    :arrow(name, top) => @arrow = Arrow { panel: @find(name), top }
     :cable(first, second) => {
       if first == second { fail Refusal.same_connector }
       @network.plug(@end_of(first), @end_of(second))
@@ -215,6 +222,7 @@ fn Wall.hang(edit self, name: Str, pose: Pose) {
 fn Wall.remove(edit self, panel: Serial) {
   _ = @take_down(panel)
   if @network.anchor == panel { @network.set_anchor(none) }
+  if @arrow?.panel == panel { @arrow = none }
 }
 
 // Each panel stays the same way up.
@@ -240,6 +248,7 @@ fn Wall.turn(edit self, panel: Serial, top: Heading) {
 
   pose = @take_down(panel)
   @put_up(panel, Pose { ..pose, top })
+  if @arrow?.panel == panel { @arrow = none }
 }
 
 fn Wall.replug(edit self, first: Socket, second: Socket) {

@@ -34,6 +34,7 @@ test "an action that can't be done is refused" {
 
   wall.apply(:remove("A"))
   expect wall.apply(:reboot("A")) fails :not_hanging("A")
+  expect wall.apply(:arrow("A", :up)) fails :not_hanging("A")
 }
 
 test "each action leaves the poses, cables, anchor and pictures that the model says" (seed: Int) {
@@ -44,6 +45,19 @@ test "each action leaves the poses, cables, anchor and pictures that the model s
     // Only a panel that shows a picture can be seen to lose it.
     expect rig.wall.settle(enough_ticks)
     rig.apply(if rng.chance(0.2) { random_cable(edit rng) } else { random_change(edit rng) })
+  }
+}
+
+test "the latest arrow lasts until its panel is removed or turned" (seed: Int) {
+  var rng = random.new(seed)
+  var rig = random_rig(edit rng, 12)
+  for _ in 0..60 {
+    rig.apply(match rng.below(8) {
+      0 => model.random_arrow(edit rng)
+      1 => random_cable(edit rng)
+      2 => model.random_replug(edit rng)
+      else => random_change(edit rng)
+    })
   }
 }
 
