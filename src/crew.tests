@@ -181,3 +181,10 @@ pub fn Crew.seen_from(self, anchor: Serial, panel: Serial) -> Pose {
 
   Pose { cell, top: Heading.all[(4 + Int(pose.top) - Int(from.top)) % 4] }
 }
+
+// Turns the whole wall clockwise, one quarter at a time.
+pub fn turned(pose: Pose, quarters: Size) -> Pose {
+  if quarters == 0 { return pose }
+  Pose { cell, top } = turned(pose, quarters - 1)
+  Pose { cell: Cell { x: -cell.y, y: cell.x }, top: Heading.all[(Int(top) + 1) % 4] }
+}

@@ -27,10 +27,12 @@ fn layout_line(title: Str, margin: Int, labels: [Text], width: Int) -> Text {
   line.trim_end()
 }
 
+// The layout and its bounds have already been turned by `quarters`.
 pub fn print_picture(
   wall: Wall,
   layout: Layout,
   bounds: Bounds,
+  quarters: Int,
   resolution: Resolution,
   print: fn(Str),
 ) {
@@ -38,7 +40,7 @@ pub fn print_picture(
   print(seam)
   for y in bounds.top..=bounds.bottom {
     faces = List.filled_by(bounds.columns(), column => {
-      cell_face(wall, layout, Cell { x: bounds.left + column, y }, resolution)
+      cell_face(wall, layout, Cell { x: bounds.left + column, y }, quarters, resolution)
     })
 
     for line in 0..resolution { print("|{faces.map(face => face[line]).join("|")}|") }
@@ -46,11 +48,17 @@ pub fn print_picture(
   }
 }
 
-fn cell_face(wall: Wall, layout: Layout, cell: Cell, resolution: Resolution) -> List<Text> {
+fn cell_face(
+  wall: Wall,
+  layout: Layout,
+  cell: Cell,
+  quarters: Int,
+  resolution: Resolution,
+) -> List<Text> {
   group = layout.get(cell) else return List.filled(resolution, "  ".repeat(resolution))
   [placed] = group else return List.filled(resolution, "!!".repeat(resolution))
   view = wall.network.panels[placed.panel].view else panic("every panel in a settled survey is lit")
-  panel_face(view, resolution)
+  panel_face(view.turned(quarters), resolution)
 }
 
 // The panel lights its pixels in its own order, and the whole frame is then turned as the panel is.

@@ -1,5 +1,6 @@
 import random
-import ./faults
+import ./crew
+import ./faults { Placement }
 import ./geometry { Heading }
 import ./model { perfect, pose, random_rig, settled_entries }
 
@@ -15,6 +16,7 @@ test "the picture is the same however the other panels are turned" {
     wall,
     layout,
     Bounds { left: -1, top: -1, right: 0, bottom: 0 },
+    0,
     3,
     line => lines.push(line),
   )
@@ -31,14 +33,19 @@ test "the picture is the same however the other panels are turned" {
   ]
 }
 
-test "any wall shows the one pattern, wherever it has a panel" (seed: Int) {
+test "any wall shows the one upright pattern wherever it has a panel, however it's turned" (
+  seed: Int,
+) {
   var rng = random.new(seed), lines = List<Text>()
   size = 1 + rng.below(6)
   var rig = random_rig(edit rng, 9)
-  layout = faults.layout(faults.placements(settled_entries(edit rig.wall)))
-  cells = rig.crew.connected().map(panel => rig.crew.seen_from(0, panel).cell)
+  quarters = each(0..4)
+  placed = faults.placements(settled_entries(edit rig.wall))
+  layout = faults.layout(placed.map(each => Placement { ..each, pose: each.pose.turned(quarters) }))
+  cells =
+    rig.crew.connected().map(panel => crew.turned(rig.crew.seen_from(0, panel), quarters).cell)
   bounds = model.bounds_of(cells)
-  print_picture(rig.wall, layout, bounds, size, line => lines.push(line))
+  print_picture(rig.wall, layout, bounds, quarters, size, line => lines.push(line))
 
   (width, height) = (bounds.columns() * size, bounds.rows() * size)
   var expected = List<Text>()
@@ -62,7 +69,7 @@ test "a gap is left empty, and long names stay in their columns" {
   layout = faults.layout(faults.placements(settled_entries(edit wall)))
   bounds = Bounds { left: 0, top: 0, right: 1, bottom: 1 }
   print_layout(wall, layout, bounds, line => lines.push(line))
-  print_picture(wall, layout, bounds, 1, line => lines.push(line))
+  print_picture(wall, layout, bounds, 0, 1, line => lines.push(line))
   expect lines == [
     "   0       1",
     "0  A^      .",

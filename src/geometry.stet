@@ -20,11 +20,26 @@ pub data Cell { x: Int, y: Int }
 
 pub fn Cell.step(self, heading: Heading) -> Cell { Cell { x: @x + heading.dx, y: @y + heading.dy } }
 
+// Turns clockwise about the anchor's cell.
+pub fn Cell.turned(self, quarters: Int) -> Cell {
+  match Heading.up.turned(quarters) {
+    :up => self
+    :right => Cell { x: -@y, y: @x }
+    :down => Cell { x: -@x, y: -@y }
+    :left => Cell { x: @y, y: -@x }
+  }
+}
+
 // Where a panel is, and which way its top edge points.
 pub data Pose { cell: Cell, top: Heading }
 
 // The anchor's pose, from which all others are measured.
 pub const origin = Pose { cell: Cell { x: 0, y: 0 }, top: :up }
+
+// Returns the pose once the whole picture has been turned.
+pub fn Pose.turned(self, quarters: Int) -> Pose {
+  Pose { cell: @cell.turned(quarters), top: @top.turned(quarters) }
+}
 
 pub fn Pose.heading_of(self, connector: Connector) -> Heading { @top.turned(Int(connector)) }
 
@@ -109,6 +124,12 @@ pub fn Bounds.union(self, other: Bounds) -> Bounds {
     right: max(@right, other.right),
     bottom: max(@bottom, other.bottom),
   }
+}
+
+pub fn Bounds.turned(self, quarters: Int) -> Bounds {
+  corner = Cell { x: @left, y: @top }.turned(quarters)
+  opposite = Cell { x: @right, y: @bottom }.turned(quarters)
+  Bounds.around(corner).union(Bounds.around(opposite))
 }
 
 pub fn Bounds.columns(self) -> Int { @right - @left + 1 }

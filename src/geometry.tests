@@ -19,3 +19,17 @@ test "bounds grow just enough to hold both parts" {
   expect (bounds.columns(), bounds.rows()) == (3, 2)
   expect bounds.offset_of(origin.cell) == Cell { x: 2, y: 0 }
 }
+
+test "a pose and its bounds turn clockwise about the anchor" {
+  expect [0, 1, 2, 3, -1].map(quarters => pose(2, -1, :left).turned(quarters)) == [
+    pose(2, -1, :left),
+    pose(1, 2, :up),
+    pose(-2, 1, :right),
+    pose(-1, -2, :down),
+    pose(-1, -2, :down),
+  ]
+
+  bounds = Bounds { left: -1, top: -2, right: 3, bottom: 4 }
+  expect bounds.turned(0) == bounds
+  expect bounds.turned(1) == Bounds { left: -4, top: -1, right: 2, bottom: 3 }
+}

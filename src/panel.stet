@@ -34,6 +34,15 @@ pub fn View.position(self, pixel: Pixel, resolution: Resolution) -> Pixel {
   pixels.position(pixel, @fix.pose, @outline.bounds, resolution)
 }
 
+// Returns the same part of a picture that's turned clockwise. Only the drawing needs this, since no
+// panel is told which way is up.
+pub fn View.turned(self, quarters: Int) -> View {
+  View {
+    fix: Fix { ..@fix, pose: @fix.pose.turned(quarters) },
+    outline: Outline { ..@outline, bounds: @outline.bounds.turned(quarters) },
+  }
+}
+
 // What a neighbor has said in this survey. Only a downstream one has findings.
 pub data Heard { contact: Contact, findings: Frozen<Findings>? }
 

@@ -56,7 +56,7 @@ pub fn print_report(wall: Wall, resolution: Resolution, print: fn(Str)) -> Bool 
   print("")
   drawing.print_layout(wall, layout, bounds, print)
   print("")
-  drawing.print_picture(wall, layout, bounds, resolution, print)
+  drawing.print_picture(wall, layout, bounds, 0, resolution, print)
   print("")
 
   problems = contradiction_lines(wall, Wiring(entries), bounds)
