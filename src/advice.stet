@@ -1,5 +1,6 @@
 // Tells the crew which plugs to move, in lines that can be added to the wall file.
 import ./cabling { Cabling }
+import ./framing { Framing }
 import ./messages { End }
 import ./repair { Repair }
 import ./report { end_text, pose_text }
@@ -45,10 +46,10 @@ fn repair_lines(wall: Wall, repair: Repair) -> List<Text> {
 
   cables =
     repair.new_cables.map(((near, far)) => Instruction { keyword: "cable", ends: [near, far] })
-  bounds = repair.bounds()
+  framing = Framing { quarters: 0, bounds: repair.bounds() }
   (steps + cables).map(instruction => {
     ends = instruction.ends.map(end => end_text(wall, end)).join(" ")
     panel = instruction.ends[0].panel
-    "  {instruction.keyword} {ends}  # {pose_text(wall, panel, repair.poses[panel], bounds)}"
+    "  {instruction.keyword} {ends}  # {pose_text(wall, panel, repair.poses[panel], framing)}"
   })
 }

@@ -374,3 +374,238 @@ test "an arrow line needs an arrow, and a panel that's still on the wall" with s
     expect run_command("", input: "row A> B^\narrow A\n") == CommandResult { exit_code: 2, stderr }
   })
 }
+
+fn expect_output(options: Str, input: Str, exit_code: u8, output: Str) {
+  with_tool(() => {
+    expect run_command(options, input: input) == CommandResult { exit_code, stdout: "{output}\n" }
+  })
+}
+
+test "an arrow rights a wall whose anchor hangs sideways" with scenarios {
+  input = """
+    row A> B^ Cv
+    row D^ E^ F<
+    arrow A>
+    """
+  output = """
+    Settled by tick 10, with 0 of 50 messages lost.
+    Survey 1 from anchor A found 6 panels, 3 wide and 2 high.
+
+       0   1   2
+    0  A>  B^  Cv
+    1  D^  E^  F<
+
+    +------+------+------+
+    |a b c |d e f |g h i |
+    |01//. |. /\\. |. \\\\01|
+    |02. . |//. \\\\|. . 02|
+    +------+------+------+
+    |03. . |\\\\. //|. . 03|
+    |04\\\\. |. \\/. |. //04|
+    |a b c |d e f |g h i |
+    +------+------+------+
+
+    No contradictions or overlaps.
+    """
+  expect_output("--pixels 3", input, 0, output)
+}
+
+test "only the latest arrow counts, and it's taken on trust" with scenarios {
+  input = """
+    row Av B> C^
+    row D< . .
+    show
+    arrow D<
+    show
+    arrow C>
+    """
+  output = """
+    Settled by tick 7, with 0 of 17 messages lost.
+    Survey 1 from anchor A found 4 panels, 3 wide and 2 high.
+
+       0   1   2
+    0  .   .   D>
+    1  Cv  B<  A^
+
+    +----+----+----+
+    |    |    |e f |
+    |    |    |. 01|
+    +----+----+----+
+    |02. |\\\\//|. 02|
+    |a b |c d |e f |
+    +----+----+----+
+
+    No contradictions or overlaps.
+
+    Settled by tick 7, with 0 of 17 messages lost.
+    Survey 1 from anchor A found 4 panels, 3 wide and 2 high.
+
+       0   1   2
+    0  Av  B>  C^
+    1  D<  .   .
+
+    +----+----+----+
+    |a b |c d |e f |
+    |01. |//\\\\|. 01|
+    +----+----+----+
+    |02. |    |    |
+    |a b |    |    |
+    +----+----+----+
+
+    No contradictions or overlaps.
+
+    Settled by tick 7, with 0 of 17 messages lost.
+    Survey 1 from anchor A found 4 panels, 2 wide and 3 high.
+
+       0   1
+    0  D^  A<
+    1  .   Bv
+    2  .   C>
+
+    +----+----+
+    |a b |c d |
+    |01. |. 01|
+    +----+----+
+    |    |\\\\02|
+    |    |//03|
+    +----+----+
+    |    |. 04|
+    |    |c d |
+    +----+----+
+
+    No contradictions or overlaps.
+    """
+  expect_output("--pixels 2", input, 0, output)
+}
+
+test "an arrow lasts through a swap, a reboot and a new anchor" with scenarios {
+  input = """
+    row A< B> Cv
+    row D^ E> F<
+    arrow Cv
+    wait 3
+    swap C D
+    reboot C
+    anchor E
+    """
+  output = """
+    Settled by tick 32, with 39 of 128 messages lost.
+    Survey 2 from anchor E found 6 panels, 3 wide and 2 high.
+
+       0   1   2
+    0  A<  B>  D^
+    1  Cv  E>  F<
+
+    +--+--+--+
+    |a |b |c |
+    +--+--+--+
+    |a |b |c |
+    +--+--+--+
+
+    No contradictions or overlaps.
+    """
+  expect_output("--pixels 1 --loss 30 --delay 4 --seed 7", input, 0, output)
+}
+
+test "an arrow is forgotten once its panel is turned or removed" with scenarios {
+  input = """
+    row A> B^ Cv
+    arrow B^
+    turn C<
+    show
+    turn B^
+    show
+    arrow C<
+    remove C
+    hang C< 2 0
+    """
+  output = """
+    Settled by tick 7, with 0 of 12 messages lost.
+    Survey 1 from anchor A found 3 panels, 3 wide and 1 high.
+
+       0   1   2
+    0  A>  B^  C<
+
+    +--+--+--+
+    |a |b |c |
+    +--+--+--+
+
+    No contradictions or overlaps.
+
+    Settled by tick 14, with 0 of 24 messages lost.
+    Survey 2 from anchor A found 3 panels, 1 wide and 3 high.
+
+       0
+    0  Cv
+    1  B<
+    2  A^
+
+    +--+
+    |a |
+    +--+
+    |01|
+    +--+
+    |a |
+    +--+
+
+    No contradictions or overlaps.
+
+    Settled by tick 22, with 0 of 36 messages lost.
+    Survey 3 from anchor A found 3 panels, 1 wide and 3 high.
+
+       0
+    0  Cv
+    1  B<
+    2  A^
+
+    +--+
+    |a |
+    +--+
+    |01|
+    +--+
+    |a |
+    +--+
+
+    No contradictions or overlaps.
+    """
+  expect_output("--pixels 1", input, 0, output)
+}
+
+test "an arrow waits while its panel is cut off" with scenarios {
+  input = """
+    row A< B^ C>
+    arrow C>
+    unplug B.right
+    show
+    cable B.right C.bottom
+    """
+  output = """
+    Settled by tick 4, with 0 of 5 messages lost.
+    Survey 1 from anchor A found 2 panels, 1 wide and 2 high.
+
+       0
+    0  A^
+    1  B>
+
+    +--+
+    |a |
+    +--+
+    |a |
+    +--+
+
+    Not connected to the anchor: C
+
+    Settled by tick 12, with 0 of 18 messages lost.
+    Survey 2 from anchor A found 3 panels, 3 wide and 1 high.
+
+       0   1   2
+    0  A<  B^  C>
+
+    +--+--+--+
+    |a |b |c |
+    +--+--+--+
+
+    No contradictions or overlaps.
+    """
+  expect_output("--pixels 1", input, 0, output)
+}

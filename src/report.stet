@@ -1,7 +1,8 @@
 // Tells the crew what the panels of a settled wall have found.
 import ./drawing
 import ./faults { Cable, Placement }
-import ./geometry { Bounds, Cell, Pose }
+import ./framing { Framing }
+import ./geometry { Cell, Pose }
 import ./loops { Wiring }
 import ./messages { End, Entry, Serial }
 import ./pixels { Resolution }
@@ -44,36 +45,37 @@ pub fn print_report(wall: Wall, resolution: Resolution, print: fn(Str)) -> Bool 
 
   anchor = network.panels[serial]
   findings = anchor.findings() else panic("the anchor of a settled wall has findings")
-  bounds = findings.bounds
   entries = findings.entry_list()
   placed = faults.placements(entries)
+  framing = Framing(wall.arrow, placed, findings.bounds)
+  bounds = framing.bounds
   print("Settled by tick {network.now}, with {network.lost} of {network.sent} messages lost.")
   survey = "Survey {anchor.survey.number} from anchor {wall.name_of(serial)}"
   outline = "{bounds.columns()} wide and {bounds.rows()} high"
   print("{survey} found {placed.size.with_noun("panel", "panels")}, {outline}.")
 
-  layout = faults.layout(placed)
+  layout = faults.layout(placed.map(each => framing.turned(each)))
   print("")
   drawing.print_layout(wall, layout, bounds, print)
   print("")
-  drawing.print_picture(wall, layout, bounds, 0, resolution, print)
+  drawing.print_picture(wall, layout, bounds, framing.quarters, resolution, print)
   print("")
 
-  problems = contradiction_lines(wall, Wiring(entries), bounds)
-    + overlap_lines(wall, placed, bounds)
+  problems = contradiction_lines(wall, Wiring(entries), framing)
+    + overlap_lines(wall, placed, framing)
     + unreached_lines(wall, placed)
   for line in problems { print(line) }
   if problems.is_empty() { print("No contradictions or overlaps.") }
   problems.is_empty()
 }
 
-fn contradiction_lines(wall: Wall, wiring: Wiring, bounds: Bounds) -> List<Text> {
+fn contradiction_lines(wall: Wall, wiring: Wiring, framing: Framing) -> List<Text> {
   claim result.is_empty() == every cable in wiring.cables { cable.agrees() }
 
   var lines = List<Text>()
   for cable in faults.contradictions(wiring.cables) {
-    implied = pose_text(wall, cable.far.panel, cable.implied_pose(), bounds)
-    found = pose_text(wall, cable.far.panel, cable.far_pose, bounds)
+    implied = pose_text(wall, cable.far.panel, cable.implied_pose(), framing)
+    found = pose_text(wall, cable.far.panel, cable.far_pose, framing)
     lines.push(
       "Contradiction: {cable_text(wall, cable)} puts {implied}, but the survey has {found}."
     )
@@ -85,11 +87,11 @@ fn contradiction_lines(wall: Wall, wiring: Wiring, bounds: Bounds) -> List<Text>
   lines
 }
 
-fn overlap_lines(wall: Wall, placed: [Placement], bounds: Bounds) -> List<Text> {
+fn overlap_lines(wall: Wall, placed: [Placement], framing: Framing) -> List<Text> {
   claim result.is_empty() == every cell: Cell { placed.count(each => each.pose.cell == cell) <= 1 }
 
   faults.overlaps(placed).map((cell, group) => {
-    "Overlap at {cell_text(cell, bounds)}: {names(wall, group.map(each => each.panel))}"
+    "Overlap at {cell_text(cell, framing)}: {names(wall, group.map(each => each.panel))}"
   })
 }
 
@@ -114,11 +116,11 @@ fn cable_text(wall: Wall, cable: Cable) -> Text {
 
 pub fn end_text(wall: Wall, end: End) -> Text { "{wall.name_of(end.panel)}.{end.connector.name}" }
 
-pub fn pose_text(wall: Wall, panel: Serial, pose: Pose, bounds: Bounds) -> Text {
-  "{wall.name_of(panel)}{pose.top.arrow} at {cell_text(pose.cell, bounds)}"
+pub fn pose_text(wall: Wall, panel: Serial, pose: Pose, framing: Framing) -> Text {
+  "{wall.name_of(panel)}{pose.turned(framing.quarters).top.arrow} at {cell_text(pose.cell, framing)}"
 }
 
-fn cell_text(cell: Cell, bounds: Bounds) -> Text {
-  offset = bounds.offset_of(cell)
+fn cell_text(cell: Cell, framing: Framing) -> Text {
+  offset = framing.place_of(cell)
   "({offset.x},{offset.y})"
 }

@@ -1,7 +1,9 @@
 import random
-import ./crew { Crew }
+import ./crew { Crew, turned }
 import ./geometry { Connector }
-import ./model { Rig, enough_ticks, perfect, pose, random_cable, random_change, random_rig }
+import ./model {
+  Rig, enough_ticks, perfect, pose, random_arrow, random_cable, random_change, random_rig,
+}
 import ./wall { Socket }
 
 fn Crew.list(self, panels: [Serial]) -> Text {
@@ -23,9 +25,24 @@ fn Crew.expected_cut_off(self) -> List<Text> {
   if cut_off.is_empty() { [] } else { ["Not connected to the anchor: {@list(cut_off)}"] }
 }
 
-// Returns just the connected panels, where they think that they are, from their top left corner.
+// Returns the quarter turns that give the arrow's panel its arrow, if it's connected.
+fn Crew.quarters(self, wall: Wall) -> Size {
+  (panel, top) = @arrow else return 0
+  if not @connected().has(panel) { return 0 }
+  view = wall.network.panels[panel].view else panic("a connected panel is lit")
+  (4 + Int(top) - Int(view.fix.pose.top)) % 4
+}
+
+// Returns just the connected panels, where they think that they are, turned to suit the arrow.
 fn Crew.as_believed(self, wall: Wall) -> Crew {
-  shown = @connected().filter_map(panel => (panel, try wall.network.panels[panel].view?.fix.pose))
+  quarters = @quarters(wall)
+  @from_corner(@connected().filter_map(panel => {
+    (panel, turned(try wall.network.panels[panel].view?.fix.pose, quarters))
+  }))
+}
+
+// Returns just these panels, counted from their top left corner.
+fn Crew.from_corner(self, shown: [(Serial, Pose)]) -> Crew {
   bounds = model.bounds_of(shown.map(each => each.1.cell))
   poses = Map.of(shown, ((panel, at)) => {
     (panel, pose(at.cell.x - bounds.left, at.cell.y - bounds.top, at.top))
@@ -108,7 +125,13 @@ fn expect_true_report(edit rig: Rig) {
     return
   }
 
-  overlaps = crew.expected_overlaps(cells)
+  quarters = crew.quarters(rig.wall)
+  overlaps = crew.expected_overlaps(
+    Map.of(
+      cells.keys(),
+      panel => (panel, turned(Pose { cell: cells[panel], top: :up }, quarters).cell),
+    )
+  )
   expect not has_contradiction
   expect lines.filter(line => line.starts_with("Overlap")).sorted() == overlaps.sorted()
   expect lines.sum(line => line.count("!!")) == overlaps.size
@@ -119,6 +142,7 @@ test "the report is true of any wall, after changes at any moment" (seed: Int) {
   var rng = random.new(seed)
   var rig = random_rig(edit rng, 9)
   for _ in 0..8 {
+    if rng.chance(0.3) { rig.apply(random_arrow(edit rng)) }
     for _ in 0..2 {
       rig.apply(if rng.chance(0.2) { random_cable(edit rng) } else { random_change(edit rng) })
       for _ in 0..rng.below(60) { rig.wall.tick() }
@@ -133,6 +157,9 @@ test "a tangled wall has all its faults listed" (seed: Int) {
   var rig = random_rig(edit rng, 12)
   for _ in 0..rng.below(30) { rig.apply(random_cable(edit rng)) }
   expect_true_report(edit rig)
+
+  rig.apply(random_arrow(edit rng))
+  expect_true_report(edit rig)
 }
 
 // A chain has no loop, so its only faults are overlaps, which random walls seldom have alone.
@@ -145,4 +172,24 @@ test "the report is true of every chain of six panels" {
   }
 
   expect_true_report(edit rig)
+
+  rig.apply(:arrow("P3", :left))
+  expect_true_report(edit rig)
+}
+
+test "any true arrow draws a correct wall as it hangs, whichever is the anchor" (seed: Int) {
+  var rng = random.new(seed)
+  var rig = random_rig(edit rng, 9)
+  anchor = rng.below(9)
+  rig.apply(:anchor(rig.crew.names[anchor]))
+  expect rig.wall.settle(enough_ticks)
+
+  connected = rig.crew.connected()
+  as_hung = rig.crew.from_corner(connected.map(panel => (panel, rig.crew.poses[panel])))
+  for panel in connected {
+    var lines = List<Text>()
+    rig.apply(:arrow(as_hung.names[panel], as_hung.poses[panel].top))
+    _ = print_report(rig.wall, 1, line => lines.push(line))
+    as_hung.expect_layout(anchor, lines)
+  }
 }

@@ -25,6 +25,7 @@ fn possible_action(edit rng: random.Rng, rig: Rig) -> Action {
     action = match rng.below(10) {
       0 => random_cable(edit rng)
       1 => random_replug(edit rng)
+      2 => model.random_arrow(edit rng)
       else => random_change(edit rng)
     }
 
