@@ -1,5 +1,6 @@
 // Tells the crew which plugs to move, in lines that can be added to the wall file.
 import ./cabling { Cabling }
+import ./faults { Placement }
 import ./framing { Framing }
 import ./messages { End }
 import ./repair { Repair }
@@ -9,7 +10,8 @@ import ./wall { Wall }
 
 const max_listed = 20
 
-// Follows the report on a settled wall. Apart from the anchor's findings, it uses only the names.
+// Follows the report on a settled wall. Apart from the anchor's findings, it uses only the names,
+// and the crew's arrow to turn the comments.
 pub fn print_advice(wall: Wall, print: fn(Str)) {
   anchor = wall.network.anchor else return
   findings =
@@ -46,7 +48,10 @@ fn repair_lines(wall: Wall, repair: Repair) -> List<Text> {
 
   cables =
     repair.new_cables.map(((near, far)) => Instruction { keyword: "cable", ends: [near, far] })
-  framing = Framing { quarters: 0, bounds: repair.bounds() }
+
+  // A repair can turn the arrow's panel against the anchor, so each has a framing of its own.
+  placed = repair.poses.map((panel, pose) => Placement { panel, pose })
+  framing = Framing(wall.arrow, placed, repair.bounds())
   (steps + cables).map(instruction => {
     ends = instruction.ends.map(end => end_text(wall, end)).join(" ")
     panel = instruction.ends[0].panel

@@ -1,5 +1,8 @@
 import random
-import ./model { Rig, enough_ticks, perfect, pick, pose, random_change, random_replug, tangled_rig }
+import ./crew { turned }
+import ./model {
+  Rig, enough_ticks, perfect, pick, pose, random_arrow, random_change, random_replug, tangled_rig,
+}
 import ./geometry { Heading }
 import ./script
 
@@ -21,11 +24,16 @@ fn listed_repairs(advice: [Text]) -> List<List<Text>> {
   repairs
 }
 
-// Describes each connected panel as it shows itself.
+// Describes each connected panel as it shows itself, turned to suit the arrow.
 fn shown_places(rig: Rig) -> List<Text> {
-  rig.crew.connected().map(panel => {
+  quarters = model.arrow_quarters(rig.crew, rig.wall)
+  shown = Map.of(rig.crew.connected(), panel => {
     view = rig.wall.network.panels[panel].view else panic("a connected panel is lit")
-    (at, bounds) = (view.fix.pose, view.outline.bounds)
+    (panel, turned(view.fix.pose, quarters))
+  })
+
+  bounds = model.bounds_of(shown.map((_, at) => at.cell))
+  shown.map((panel, at) => {
     "{rig.crew.names[panel]}{at.top.arrow} at ({at.cell.x - bounds.left},{at.cell.y - bounds.top})"
   })
 }
@@ -60,6 +68,7 @@ test "each listed repair is accepted, mends the wall and has true comments" (see
   (count, mistakes) = (8 + rng.below(5), rng.below(8))
   var rig = tangled_rig(edit rng, count, mistakes)
   rig.apply(random_change(edit rng))
+  if each(false, true) { rig.apply(random_arrow(edit rng)) }
   advice = settled_advice(edit rig.wall)
   rig.wall.set_loss(0)
   for lines in listed_repairs(advice) { expect_to_mend(copy rig, lines) }
@@ -86,4 +95,11 @@ test "advice depends on the cables alone, and not on the network or where panels
 
   expected = settled_advice(edit scattered)
   expect settled_advice(edit rig.wall) == expected
+
+  arrow = random_arrow(edit rng)
+  rig.apply(arrow)
+  scattered.apply(arrow)
+  with_arrow = settled_advice(edit scattered)
+  expect settled_advice(edit rig.wall) == with_arrow
+  expect with_arrow.map(line => line.cut('#').0) == expected.map(line => line.cut('#').0)
 }

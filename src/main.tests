@@ -609,3 +609,63 @@ test "an arrow waits while its panel is cut off" with scenarios {
     """
   expect_output("--pixels 1", input, 0, output)
 }
+
+test "faults and repairs turn with the picture" with scenarios {
+  input = """
+    row A> B> Cv D^
+    row E< F^ G^ H>
+    row I^ J^ K< Lv
+    arrow B>
+    replug G.right G.bottom
+    """
+  output = """
+    Settled by tick 16, with 0 of 166 messages lost.
+    Survey 1 from anchor A found 12 panels, 4 wide and 3 high.
+
+       0      1      2      3
+    0  A>     B>     Cv     D^
+    1  E<     F^     G^     H>+Kv
+    2  I^     J^     .      Lv
+
+    +--+--+--+--+
+    |a |b |c |d |
+    +--+--+--+--+
+    |01|. |. |!!|
+    +--+--+--+--+
+    |a |b |  |d |
+    +--+--+--+--+
+
+    Contradiction: G.bottom-H.bottom puts Hv at (2,2), but the survey has H> at (3,1).
+      Loop: G H D C
+    Contradiction: J.right-K.top puts K< at (2,2), but the survey has Kv at (3,1).
+      Loop: J K G C B F
+    Contradiction: K.bottom-L.right puts L> at (3,0), but the survey has Lv at (3,2).
+      Loop: K L H D C G
+    Cables to check first: C.left-D.left, D.bottom-H.left, G.right-K.right, G.bottom-H.bottom, H.right-L.bottom, J.right-K.top, K.bottom-L.right
+    Overlap at (3,1): H K
+
+    Repair 1 of 1:
+      replug G.right G.bottom  # G^ at (2,1)
+    """
+  expect_output("--repair --pixels 1", input, 1, output)
+}
+
+test "each repair's comments are turned as that repaired wall would be" with scenarios {
+  input = """
+    row A^ B> Cv
+    row D< E^ F>
+    row G^ Hv I<
+    replug E.left E.right
+    unplug A.right
+    arrow E^
+    """
+  advice = """
+    Repair 1 of 2:
+      replug E.top E.bottom  # E^ at (1,1)
+      cable A.right B.bottom  # Av at (2,2)
+    Repair 2 of 2:
+      replug E.right E.left  # E^ at (1,1)
+      cable A.right B.bottom  # A^ at (0,0)
+    """
+  expect_advice(input, 1, advice)
+}

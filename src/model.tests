@@ -120,6 +120,14 @@ pub fn surveyed_cabling(edit wall: Wall) -> Cabling {
   Cabling(anchor_of(wall), entries)
 }
 
+// Returns the quarter turns that give the arrow's panel its arrow, if it's connected.
+pub fn arrow_quarters(crew: Crew, wall: Wall) -> Size {
+  (panel, top) = crew.arrow else return 0
+  if not crew.connected().has(panel) { return 0 }
+  view = wall.network.panels[panel].view else panic("a connected panel is lit")
+  (4 + Int(top) - Int(view.fix.pose.top)) % 4
+}
+
 pub fn bounds_of(cells: [Cell]) -> Bounds {
   xs = cells.map(cell => cell.x).sorted()
   ys = cells.map(cell => cell.y).sorted()

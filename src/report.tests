@@ -25,17 +25,9 @@ fn Crew.expected_cut_off(self) -> List<Text> {
   if cut_off.is_empty() { [] } else { ["Not connected to the anchor: {@list(cut_off)}"] }
 }
 
-// Returns the quarter turns that give the arrow's panel its arrow, if it's connected.
-fn Crew.quarters(self, wall: Wall) -> Size {
-  (panel, top) = @arrow else return 0
-  if not @connected().has(panel) { return 0 }
-  view = wall.network.panels[panel].view else panic("a connected panel is lit")
-  (4 + Int(top) - Int(view.fix.pose.top)) % 4
-}
-
 // Returns just the connected panels, where they think that they are, turned to suit the arrow.
 fn Crew.as_believed(self, wall: Wall) -> Crew {
-  quarters = @quarters(wall)
+  quarters = model.arrow_quarters(self, wall)
   @from_corner(@connected().filter_map(panel => {
     (panel, turned(try wall.network.panels[panel].view?.fix.pose, quarters))
   }))
@@ -125,7 +117,7 @@ fn expect_true_report(edit rig: Rig) {
     return
   }
 
-  quarters = crew.quarters(rig.wall)
+  quarters = model.arrow_quarters(crew, rig.wall)
   overlaps = crew.expected_overlaps(
     Map.of(
       cells.keys(),
