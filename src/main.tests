@@ -669,3 +669,18 @@ test "each repair's comments are turned as that repaired wall would be" with sce
     """
   expect_advice(input, 1, advice)
 }
+
+test "an arrow after the last show gives an unsettled wall no more time" with scenarios {
+  unsettled = "The wall hasn't settled by tick 4. Lower the loss or raise --ticks.\n"
+  input = "row A> B^ C^\nshow\n"
+  with_tool(() => {
+    expect run_command("--ticks 4", input: input)
+      == CommandResult { exit_code: 3, stdout: unsettled }
+    expect run_command("--ticks 4", input: "{input}arrow A>\narrow B^")
+      == CommandResult { exit_code: 3, stdout: "{unsettled}\n{unsettled}" }
+
+    // A second show does wait again.
+    expect run_command("--ticks 4", input: "{input}arrow A>\nshow").exit_code == 0
+    expect run_command("--ticks 4", input: "{input}show\narrow A>").exit_code == 0
+  })
+}

@@ -36,7 +36,14 @@ pub fn run(text: Str, settings: Settings, print: fn(Str)) -> Verdict {
     }
   }
 
-  show(edit wall, settings, print)
+  max_ticks = if only_arrows_follow_a_show(lines) { 0 } else { settings.max_ticks }
+  show(edit wall, Settings { ..settings, max_ticks }, print)
+}
+
+// Such a wall has had its wait already, and an `arrow` line mustn't earn it a second one.
+fn only_arrows_follow_a_show(lines: [Line]) -> Bool {
+  index = lines.find_last_where(line => line.step is not :act(:arrow(_, _))) else return false
+  lines[index].step == :show and index < lines.size - 1
 }
 
 // Tries the actions with no time passing, so that a mistake is refused before anything is printed.

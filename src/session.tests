@@ -1,4 +1,5 @@
 import random
+import ./geometry { Heading }
 import ./model { Rig, enough_ticks, random_cable, random_change, random_replug }
 import ./wall { Socket }
 
@@ -67,4 +68,56 @@ test "a file has the same effect as taking its steps by hand" (seed: Int) {
   settings = Settings { conditions, resolution: 1, max_ticks: enough_ticks }
   expect run(file, settings, line => printed.push(line)) == verdict
   expect printed == expected
+}
+
+// Leaves out the drawings, and the shape, places and arrows in the other lines.
+fn without_places(line: Str) -> Text? {
+  if line.starts_with("Survey ") { return line.cut(',').0 }
+  if line.starts_with("Contradiction: ") { return line.cut_text(" puts ").0 }
+  if line.starts_with("Overlap ") { return line.cut(':').1 }
+  first = try line.words().first()
+  if first.bytes[0].is_letter() { line.cut('#').0 } else { none }
+}
+
+// Returns the verdict, and what the reports say apart from which way is up.
+fn findings_of(file: Str, settings: Settings) -> (Verdict, List<Text>) {
+  var printed = List<Text>()
+  verdict = run(file, settings, line => printed.push(line))
+  (verdict, printed.filter_map(line => without_places(line)))
+}
+
+test "arrow lines change no tick, message, survey, fault, repair or verdict" (seed: Int) {
+  conditions = Conditions { seed, loss: 20, max_delay: 3 }
+  var rng = random.new(seed), rig = Rig { wall: Wall(conditions) }
+  var plain = "", with_arrows = ""
+  for step in 0..15 {
+    action: Action = if step < 9 {
+      :hang("P{step}", model.pose(step % 3, step / 3, model.pick(edit rng, Heading.all)))
+    } else {
+      possible_action(edit rng, rig)
+    }
+
+    if action is not :arrow(_, _) { plain.add("{action_text(action)}\n") }
+    with_arrows.add("{action_text(action)}\n")
+    rig.apply(action)
+
+    pause = if step == 14 or rng.chance(0.2) { "show" } else { "wait {rng.below(5)}" }
+    plain.add("{pause}\n")
+    with_arrows.add("{random_arrow_line(edit rng, rig)}\n{pause}\n")
+  }
+
+  // This is often too few ticks for the wall to settle.
+  settings = Settings { conditions, resolution: 1, max_ticks: rng.below(80), wants_advice: true }
+  (verdict, told) = findings_of(plain, settings)
+  expect findings_of(with_arrows, settings) == (verdict, told)
+
+  // After the last show, an arrow only repeats that report.
+  (last_verdict, retold) = findings_of(with_arrows + random_arrow_line(edit rng, rig), settings)
+  expect last_verdict == verdict and retold.size > told.size
+  expect retold == told + told.last_items(retold.size - told.size)
+}
+
+fn random_arrow_line(edit rng: random.Rng, rig: Rig) -> Text {
+  panel = model.pick(edit rng, rig.crew.poses.keys())
+  action_text(:arrow(rig.crew.names[panel], model.pick(edit rng, Heading.all)))
 }
