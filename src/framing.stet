@@ -14,6 +14,13 @@ pub fn Framing.new(arrow: Arrow?, placed: [Placement], bounds: Bounds) -> Framin
 
 // The anchor's top stays up if there's no arrow, or its panel is cut off.
 pub fn quarters_to_turn(arrow: Arrow?, placed: [Placement]) -> Int {
+  claim if every each in placed { arrow?.panel != each.panel } { result == 0 }
+  claim if arrow is some(given) and any each in placed { each.panel == given.panel } {
+    any each in placed {
+      each.panel == given.panel and each.pose.top.turned(result) == given.top
+    }
+  }
+
   Arrow { panel, top } = arrow else return 0
   named = placed.first_where(each => each.panel == panel) else return 0
   Int(top) - Int(named.pose.top)

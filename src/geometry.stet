@@ -100,6 +100,21 @@ pub proof fn touching_looks_the_same(
   claim is_seen_from(anchor, there, seen_there) == touch(seen_here, near, seen_there, far)
 }
 
+// Turning the picture can't make or hide a contradiction or an overlap.
+pub proof fn turning_keeps_the_shape(
+  here: Pose,
+  turned_here: Pose,
+  near: Connector,
+  there: Pose,
+  turned_there: Pose,
+  far: Connector,
+  quarters: Int,
+) {
+  require turned_here == here.turned(quarters), turned_there == there.turned(quarters)
+  claim touch(turned_here, near, turned_there, far) == touch(here, near, there, far)
+  claim (turned_here.cell == turned_there.cell) == (here.cell == there.cell)
+}
+
 // A rectangle of cells, which includes all four of its limits.
 pub data Bounds { left: Int, top: Int, right: Int, bottom: Int }
 
@@ -130,6 +145,11 @@ pub fn Bounds.turned(self, quarters: Int) -> Bounds {
   corner = Cell { x: @left, y: @top }.turned(quarters)
   opposite = Cell { x: @right, y: @bottom }.turned(quarters)
   Bounds.around(corner).union(Bounds.around(opposite))
+}
+
+pub proof fn turned_bounds_hold_the_same_cells(bounds: Bounds, cell: Cell, quarters: Int) {
+  require bounds.left <= bounds.right, bounds.top <= bounds.bottom
+  claim bounds.turned(quarters).has(cell.turned(quarters)) == bounds.has(cell)
 }
 
 pub fn Bounds.columns(self) -> Int { @right - @left + 1 }

@@ -48,18 +48,12 @@ pub fn print_report(wall: Wall, resolution: Resolution, print: fn(Str)) -> Bool 
   entries = findings.entry_list()
   placed = faults.placements(entries)
   framing = Framing(wall.arrow, placed, findings.bounds)
-  bounds = framing.bounds
   print("Settled by tick {network.now}, with {network.lost} of {network.sent} messages lost.")
   survey = "Survey {anchor.survey.number} from anchor {wall.name_of(serial)}"
-  outline = "{bounds.columns()} wide and {bounds.rows()} high"
+  outline = "{framing.bounds.columns()} wide and {framing.bounds.rows()} high"
   print("{survey} found {placed.size.with_noun("panel", "panels")}, {outline}.")
 
-  layout = faults.layout(placed.map(each => framing.turned(each)))
-  print("")
-  drawing.print_layout(wall, layout, bounds, print)
-  print("")
-  drawing.print_picture(wall, layout, bounds, framing.quarters, resolution, print)
-  print("")
+  print_drawings(wall, placed, framing, resolution, print)
 
   problems = contradiction_lines(wall, Wiring(entries), framing)
     + overlap_lines(wall, placed, framing)
@@ -67,6 +61,22 @@ pub fn print_report(wall: Wall, resolution: Resolution, print: fn(Str)) -> Bool 
   for line in problems { print(line) }
   if problems.is_empty() { print("No contradictions or overlaps.") }
   problems.is_empty()
+}
+
+fn print_drawings(
+  wall: Wall,
+  placed: [Placement],
+  framing: Framing,
+  resolution: Resolution,
+  print: fn(Str),
+) {
+  Framing { quarters, bounds } = framing
+  layout = faults.layout(placed.map(each => framing.turned(each)))
+  print("")
+  drawing.print_layout(wall, layout, bounds, print)
+  print("")
+  drawing.print_picture(wall, layout, bounds, quarters, resolution, print)
+  print("")
 }
 
 fn contradiction_lines(wall: Wall, wiring: Wiring, framing: Framing) -> List<Text> {

@@ -29,7 +29,7 @@ pub type Wall {
     if (old self).anchor_hangs() { @anchor_hangs() }
   }
 
-  // Only the crew's actions change the panels' poses, the cables or the anchor.
+  // Only the crew's actions change the panels' poses, the cables, the anchor or the arrow.
   claim every pub method except [apply] { is_rigged_alike(old self, self) }
 
 spec fn Wall.anchor_hangs(self) -> Bool {
@@ -39,6 +39,7 @@ spec fn Wall.anchor_hangs(self) -> Bool {
 
 spec fn is_rigged_alike(a: Wall, b: Wall) -> Bool {
   a.poses == b.poses
+    and a.arrow == b.arrow
     and a.network.anchor == b.network.anchor
     and a.network.cables == b.network.cables
 }
@@ -165,6 +166,13 @@ spec fn Wall.cuts_power_to(self, action: Action, panel: Serial) -> Bool {
   }
 }
 
+// Whether the action removes or turns the panel that the arrow is for.
+spec fn Wall.outdates_arrow(self, action: Action) -> Bool {
+  action is :remove(name) | :turn(name, _)
+    and @arrow is some(arrow)
+    and @names.get(name) == arrow.panel
+}
+
 pub fn Wall.apply(edit self, action: Action) {
   // An action that isn't refused does what was asked, to the panels that it names.
   claim if succeeds { @has_done(action, old self) }
@@ -174,6 +182,13 @@ pub fn Wall.apply(edit self, action: Action) {
     @cuts_power_to(action, panel)
       or (@poses.get(panel) == (old @poses).get(panel)
         and @view_of(panel) == (old self).view_of(panel))
+  }
+
+  // An `arrow` line changes nothing but the arrow, which lasts until it's replaced or outdated.
+  claim if action is :arrow(_, _) {
+    identical(self, Wall { ..old self, arrow: @arrow })
+  } else if succeeds {
+    @arrow == if (old self).outdates_arrow(action) { none } else { old @arrow }
   }
 
   // Only a `cable` or a `replug` line can miscable a wall.
