@@ -256,9 +256,6 @@ pub proof fn a_turned_wall_shows_no_position_twice(
   claim first.position(a.1, resolution) != second.position(b.1, resolution)
 
   correct_panels_lie_apart(wall, anchor, a.0, b.0)
-  gathering.one_outline_holds_every_panel(wall.network, anchor, a.0)
-  gathering.one_outline_holds_every_panel(wall.network, anchor, b.0)
-  prove first.outline.bounds == second.outline.bounds
   pixels.no_two_pixels_share_a_position(
     a.1, first.fix.pose, b.1, second.fix.pose, first.outline.bounds, resolution,
   )
