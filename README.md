@@ -46,7 +46,7 @@ if it didn't settle. Bad input gives 2, a failure to write the output 101, and a
 
 A panel is written as its name and an arrow, `^`, `>`, `v` or `<`, for where its own top edge points.
 Its connectors are `top`, `right`, `bottom` and `left`, and turn with it. The first panel is the anchor,
-and the anchor's top is the picture's top. `#` starts a comment.
+and the anchor's top is the picture's top, unless an `arrow` line says otherwise. `#` starts a comment.
 
 | Line | What happens |
 |-|-|
@@ -55,12 +55,27 @@ and the anchor's top is the picture's top. `#` starts a comment.
 | `remove A`, `swap A B`, `turn A>` | Takes panels down, moves them or turns them. They lose power and their old cables. |
 | `reboot A` | Restarts a panel. |
 | `anchor B` | Makes another panel the anchor. |
+| `arrow B>` | Says that B's arrow really points right, and turns each later report to match. |
 | `cable A.right B.top` | Joins any two connectors, in place of the cables that they had. |
 | `unplug A.right` | Removes a cable. |
 | `replug A.right A.top` | Exchanges the plugs in two connectors of one panel, which keeps its power. One may be empty. |
 | `loss 30` | Loses that percentage of messages from now on. |
 | `wait 5` | Lets ticks pass, so that the next change can come in the middle of a survey. |
 | `show` | Waits for the wall to settle, and draws it. The end of the file does so too. |
+
+## Which way is up
+
+If the anchor hangs sideways, so does the whole picture. Read any panel's arrow on the wall, and type it
+in as `arrow B>`. Each later report is then turned, by quarter turns, so that it draws B with that arrow.
+The line is taken on trust, and never compared with how the file hung B.
+
+The width and height, the layout and every printed place and arrow turn together. Places still count
+from the top left, and the test pattern is upright. Connectors keep their names, and problems and repairs
+keep their order. The line moves no panel, takes no time and starts no survey.
+
+Only the latest `arrow` line counts. It lasts through swaps, reboots, changes of cable and a new anchor.
+It's forgotten once a `remove` or a `turn` line names its panel, and an earlier one doesn't come back.
+With none in force, or while its panel is cut off, the anchor's top is the picture's top.
 
 ## Repairs
 
@@ -78,6 +93,8 @@ Repair 2 of 2:
 **A repair makes the cabling possible, but only the crew's eyes can confirm its arrows.** Each comment
 gives the line's first panel as the repaired wall's report would draw it, so check that on the wall. A
 panel with three or four plugs out of place is repaired as if it were turned, so its arrow will be wrong.
+An `arrow` line turns each repair's comments as it would that repaired wall's report, which can be
+another way than the faulty report above them.
 
 A repair pulls some cables, and then replugs some panels, once each at most. Each pull and each replug
 is a *step*. It leaves no contradiction or overlap, and cuts no panel off. The best repairs have the
@@ -115,6 +132,9 @@ Proved of every wall that has settled, whatever was lost, delayed or changed on 
 the panels that cables connect to the anchor.
 - If the cabling is correct, each knows where it really hangs and how it's turned, as seen from the
   anchor (src/settled.stet), and no two of their pixels share a position (src/verdict.stet).
+- If the cabling is correct, a true `arrow` line for any of them gives the turn that puts them all just as
+  they hang, whichever is the anchor. No turn makes two of their pixels share a position
+  (src/verdict.stet). Printing the report with that turn is only tested.
 - The anchor has gathered each of them once, and no other panel. They all show the same outline, which
   holds them all and is no larger than it need be (src/gathering.stet and src/messages.stet).
 - A wall is called sound only if every cable's ends touch in the discovered layout, no two panels share a
@@ -131,6 +151,8 @@ Proved at all times:
 - An action that isn't refused leaves its panels, its cable or the anchor as was asked. A panel that's
   removed, turned, swapped or rebooted loses its picture, and no other panel moves or goes dark.
   A `replug` exchanges its two plugs, and moves no other.
+- An `arrow` line changes nothing on the wall or the network but the arrow in force. That lasts until the
+  next one, or until its panel is removed or turned, and there's then none.
 - No action but `cable` and `replug` can miscable a wall, and time alone changes no cable. No message
   outlives its cable. The anchor, if there is one, hangs on the wall.
 - After carrying out a file, the command exits with 0 exactly when its last report found the wall sound,
@@ -164,6 +186,8 @@ walls are compared with a model that keeps its own poses, cables and anchor (src
   panels. Undoing a single replug that made a fault is among them.
 - A listed repair's lines are accepted, leave no fault or missing cable, cut nothing off and have true
   comments. The advice depends only on the cables, and changes nothing else that's printed.
+- Every printed place and arrow turns to suit the `arrow` line, and the pattern stays upright. Adding such
+  lines to a file changes no tick, message, survey, fault, plug to move or exit code.
 - The search finishes at the sizes above, and gives up at its limit (test/repair.sh).
 - The loops, the hints, the drawing, the reading of wall files, and the choice among exit codes 1, 2 and 3.
 

@@ -26,6 +26,12 @@ grep -qF 'found 10,000 panels, 100 wide and 100 high' upright.out
 grep '^[|+]' upright.out > upright.picture
 grep '^[|+]' rough.out | cmp - upright.picture
 
+# With an anchor that hangs sideways, a true arrow for any panel gives the upright layout and picture.
+{ cat upright.wall; printf 'turn P40_70>\nanchor P40_70\narrow P99_99^\n'; } > sideways.wall
+"$PROGRAM" sideways.wall > sideways.out
+tail -n +3 upright.out | sed 's/P40_70^/P40_70>/' > sideways.expected
+tail -n +3 sideways.out | cmp - sideways.expected
+
 { cat upright.wall; echo 'cable P0_50.left P99_50.right'; } > wrapped.wall
 code=0
 "$PROGRAM" wrapped.wall > wrapped.out || code=$?
