@@ -128,13 +128,16 @@ Panels that are cut off from the anchor are listed, but their cables aren't chec
 
 ## What's proved, and what's tested
 
+Cabling is *correct* if every cable joins two connectors that really touch. A wall is called *sound* if
+its report finds nothing wrong, which can also happen when wrong cabling describes another possible wall.
+
 Proved of every wall that has settled, whatever was lost, delayed or changed on the way. These are about
 the panels that cables connect to the anchor.
 - If the cabling is correct, each knows where it really hangs and how it's turned, as seen from the
   anchor (src/settled.stet), and no two of their pixels share a position (src/verdict.stet).
-- If the cabling is correct, a true `arrow` line for any of them gives the turn that puts them all just as
-  they hang, whichever is the anchor. No turn makes two of their pixels share a position
-  (src/verdict.stet). Printing the report with that turn is only tested.
+- If the cabling is correct, a true `arrow` line for any of them turns the layout to just how they hang,
+  whichever is the anchor. However it's turned, no two of their pixels share a position
+  (src/verdict.stet). Printing the turned report is only tested.
 - The anchor has gathered each of them once, and no other panel. They all show the same outline, which
   holds them all and is no larger than it need be (src/gathering.stet and src/messages.stet).
 - A wall is called sound only if every cable's ends touch in the discovered layout, no two panels share a
@@ -148,8 +151,8 @@ Proved at all times:
 - Unless it loses power, a panel keeps its picture until a later survey gives it another.
 - Each pixel of a panel inside its outline maps into the picture, within that panel's own square. Pixels
   that are neighbors on a panel, or meet at a seam, are neighbors in the picture.
-- An action that isn't refused leaves its panels, its cable or the anchor as was asked. A panel that's
-  removed, turned, swapped or rebooted loses its picture, and no other panel moves or goes dark.
+- An action that isn't refused does what was asked to the panels or connectors that it names. A panel
+  that's removed, turned, swapped or rebooted loses its picture, and no other panel moves or goes dark.
   A `replug` exchanges its two plugs, and moves no other.
 - An `arrow` line changes nothing on the wall or the network but the arrow in force. That lasts until the
   next one, or until its panel is removed or turned, and there's then none.
@@ -162,8 +165,11 @@ Proved at all times:
 Checked on every call, by a check that's proved (src/repair.stet and src/tracing.stet):
 - Before a repair is listed, its steps are tried on a copy of the surveyed cables, which is then laid out
   from the anchor. Every panel has a place of its own there, and every cable's ends touch. The ends of
-  each new cable are proved to touch too. Making the copy, trying steps on it, that a panel only gets a
-  place through cables, and the whole search are only tested.
+  each new cable are proved to touch too. Making the copy, trying steps on it and the search itself are
+  only tested, as is the rule that a repair cuts no panel off.
+- That doesn't show that a repair matches the real wall. Nor does the arrow in a comment on the panel that
+  the `arrow` line names, since it just repeats that line. To check such a repair, give the arrow of a
+  panel whose plugs aren't in doubt.
 
 Where the proofs stop:
 - They don't say that a wall ever settles.
@@ -178,8 +184,8 @@ Only tested, on examples, on random walls with changes in mid-survey, and on 10,
 walls are compared with a model that keeps its own poses, cables and anchor (src/crew.tests).
 - The wall settles once messages get through.
 - Every line of a file is carried out, in order.
-- Which actions are refused, who the anchor is after each, and that a panel that's hung is cabled to all
-  its neighbors.
+- An action is refused exactly when it can't be done. It changes no cable that it shouldn't, and leaves
+  the right panel as the anchor. A panel that's hung, swapped or turned is cabled to all its neighbors.
 - The report lists each contradiction, overlap and panel that's cut off, once.
 - The network loses and delays messages as was asked, and the same input gives the same output.
 - The best repairs are just those that trying every choice of steps finds, in order, on walls of up to 12
