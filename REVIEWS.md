@@ -49,3 +49,44 @@ The first two add lines to this wall:
 5. **The search can give up on a small wall that isn't a chain.** A filled 32 by 4 wall, with each row's
    ends cabled together as around a pillar, gets "Gave up looking for a repair." after 0.4 seconds,
    though pulling those four cables repairs it. 32 by 3 and 16 by 4 get their repairs.
+
+## 2027-01-08, a second look
+
+**No bug found.** Five more gaps are listed below for the owner.
+
+What was tried, on the built program, where the review above didn't look:
+- Every report, and not just the last, of 31,000 random files (112,000 reports). Walls were split and
+  rejoined, panels were hung again, the anchor moved between the pieces, and all messages were lost for
+  longer than a survey is given. All settled, and listed just the faults of the layout that they drew.
+- In those reports, each of 108,000 loops followed real cables. Where one wrong cable made a
+  contradiction, it was among the cables to check first. 85,000 repairs were added to their files at that
+  point, and each left no fault, cut nothing more off and had true comments.
+- A hunt for the search's hardest wall at the promised sizes, steered by a copy that printed its effort.
+  The worst of 15,000 tries took 786,487 of the 20 million visits, under the twentieth that README.md gives.
+- A `turn` line for each of 10,000 lit panels, a row of 17,000, a torus, an arch, a seam cabled one row
+  out, a line cut short, and options that are repeated, malformed or out of range.
+
+### For the owner to decide, worst first
+
+The first three add lines to the 3 by 3 wall above, and are run with `--repair`. In each, a wrong repair's
+comments all match the real wall, with no `arrow` line, so the check that README.md asks for passes. Only
+comparing the whole of the next layout with the wall shows the mistake. The advice is as the ticket asks.
+
+6. **The anchor's comment always says `^`.** Add `anchor E` and `replug E.left E.right`. Both repairs
+   read `E^ at (1,1)`, and the first leaves the wall drawn upside down, with exit code 0. This is gap 1
+   without an `arrow` line, so answering NOTES.md's open question won't close it, and README.md warns only
+   of the `arrow` line's panel. Adding `arrow A^` tells the two apart.
+7. **On a wall that's cabled as one chain, wrong repairs have true comments.** Take the first two rows,
+   with `unplug A.bottom`, `unplug B.bottom` and `replug E.left E.top`. Of 15 repairs, five have only true
+   comments, and one of those is right. After `replug F.right F.left  # F^ at (2,1)`, the wall is drawn
+   4 by 3, with exit code 0. On a 16 by 9 wall that's chained back and forth, the right repair isn't among
+   the 20 listed for 149 of the 490 single replugs that make a fault.
+8. **A `cable` line's comment can miss the panel that's wrong.** Add `unplug F.bottom` and
+   `replug I.left I.top`. The only repair is `cable F.bottom I.right  # F^ at (2,1)`. That's a second wrong
+   cable, and I's picture stays sideways, with exit code 0.
+9. **A wall that's cabled as seen from behind is drawn mirrored.** Exchange `left` and `right` on all nine
+   panels. The top row is `C^ B^ A^`, every arrow is right, no repair is needed, and the exit code is 0.
+   It's a likely case of gap 4, and no `arrow` line can undo it.
+10. **The 10 seconds hold for the search, but not for the whole run on a slow network.** 100 by 100 with
+    one replug takes a second by default, and 33 seconds with `--delay 50`. A correct wall of that size
+    takes 28 with that delay and no `--repair`.
