@@ -684,3 +684,81 @@ test "an arrow after the last show gives an unsettled wall no more time" with sc
     expect run_command("--ticks 4", input: "{input}show\narrow A>").exit_code == 0
   })
 }
+
+test "layouts tell two repairs apart when the anchor is the miswired panel" with scenarios {
+  input = """
+    row A^ B^ C^
+    row D^ E^ F^
+    row G^ H^ I^
+    anchor E
+    replug E.left E.right
+    """
+  advice = """
+    Repair 1 of 2:
+      replug E.top E.bottom  # E^ at (1,1)
+      #    0   1   2
+      # 0  Iv  Hv  Gv
+      # 1  Fv  E^  Dv
+      # 2  Cv  Bv  Av
+    Repair 2 of 2:
+      replug E.right E.left  # E^ at (1,1)
+      #    0   1   2
+      # 0  A^  B^  C^
+      # 1  D^  E^  F^
+      # 2  G^  H^  I^
+    """
+  expect_advice(input, 1, advice)
+}
+
+test "the only repair's layout shows that it's wrong, though its comment is true" with scenarios {
+  input = """
+    row A^ B^ C^
+    row D^ E^ F^
+    row G^ H^ I^
+    replug E.top E.right
+    replug E.top E.bottom
+    arrow E^
+    """
+  advice = """
+    Repair 1 of 1:
+      replug E.top E.left  # E^ at (1,1)
+      #    0   1   2
+      # 0  G>  D>  A>
+      # 1  H>  E^  B>
+      # 2  I>  F>  C>
+    """
+  expect_advice(input, 1, advice)
+}
+
+test "a repair can be pasted with its layout, which is turned to suit the arrow" with scenarios {
+  input = """
+    row Lead> B^ Cv
+    row D< Mid^ F>
+    row G^ Hv I<
+    replug Mid.left Mid.right
+    arrow Mid^
+    show
+      replug Mid.right Mid.left  # Mid^ at (1,1)
+      #    0      1      2
+      # 0  Lead>  B^     Cv
+      # 1  D<     Mid^   F>
+      # 2  G^     Hv     I<
+    """
+  advice = """
+    Repair 1 of 2:
+      replug Mid.top Mid.bottom  # Mid^ at (1,1)
+      #    0      1      2
+      # 0  I>     H^     Gv
+      # 1  F<     Mid^   D>
+      # 2  C^     Bv     Lead<
+    Repair 2 of 2:
+      replug Mid.right Mid.left  # Mid^ at (1,1)
+      #    0      1      2
+      # 0  Lead>  B^     Cv
+      # 1  D<     Mid^   F>
+      # 2  G^     Hv     I<
+
+    The connected panels need no repair.
+    """
+  expect_advice(input, 0, advice, "--loss 30 --delay 4 --seed 7")
+}
