@@ -1,9 +1,10 @@
 import random
-import ./crew { turned }
+import ./crew { Crew, turned }
 import ./model {
   Rig, enough_ticks, perfect, pick, pose, random_arrow, random_change, random_replug, tangled_rig,
 }
-import ./geometry { Heading }
+import ./geometry { Heading, Pose }
+import ./messages { Serial }
 import ./script
 
 fn settled_advice(edit wall: Wall) -> List<Text> {
@@ -24,27 +25,63 @@ fn listed_repairs(advice: [Text]) -> List<List<Text>> {
   repairs
 }
 
+// Returns the layout that ends a repair's lines, without what makes it a comment.
+fn listed_layout(lines: [Text]) -> List<Text> {
+  count = lines.count(line => line.starts_with("  # "))
+  lines.last_items(count).map(line => line.trim_prefix("  # "))
+}
+
+// The layout is a report's second paragraph.
+fn reported_layout(wall: Wall) -> List<Text> {
+  var text = ""
+  _ = report.print_report(wall, 1, line => text.add("{line}\n"))
+  text.split_text("\n\n")[1].lines().map(line => "{line}")
+}
+
+// Describes each panel as a comment would, counting from their top left corner.
+fn Crew.places(self, poses: Map<Serial, Pose>) -> List<Text> {
+  bounds = model.bounds_of(poses.map((_, at) => at.cell))
+  poses.map((panel, at) => {
+    "{@names[panel]}{at.top.arrow} at ({at.cell.x - bounds.left},{at.cell.y - bounds.top})"
+  })
+}
+
 // Describes each connected panel as it shows itself, turned to suit the arrow.
 fn shown_places(rig: Rig) -> List<Text> {
   quarters = model.arrow_quarters(rig.crew, rig.wall)
-  shown = Map.of(rig.crew.connected(), panel => {
+  rig.crew.places(Map.of(rig.crew.connected(), panel => {
     view = rig.wall.network.panels[panel].view else panic("a connected panel is lit")
     (panel, turned(view.fix.pose, quarters))
-  })
+  }))
+}
 
-  bounds = model.bounds_of(shown.map((_, at) => at.cell))
-  shown.map((panel, at) => {
-    "{rig.crew.names[panel]}{at.top.arrow} at ({at.cell.x - bounds.left},{at.cell.y - bounds.top})"
+// The check that README.md asks of the crew: whether the connected panels hang as a layout shows
+// them, turned some way.
+fn Crew.hangs_as(self, layout: [Text]) -> Bool {
+  var drawn = Set<Text>()
+  for y, row in layout[1..] {
+    for x, label in row.words().list()[1..] {
+      if label != "." { drawn.add("{label} at ({x},{y})") }
+    }
+  }
+
+  [0, 1, 2, 3].any(quarters => {
+    real = Map.of(@connected(), panel => (panel, turned(@poses[panel], quarters)))
+    Set.of(@places(real)) == drawn
   })
+}
+
+fn Rig.paste(edit self, lines: [Text]) {
+  for line in script.parse(lines.join("\n")) {
+    :act(action) = line.step else panic("a repair has only actions")
+    expect @crew.apply(action) is not none
+    @wall.apply(action)
+  }
 }
 
 fn expect_to_mend(take rig: Rig, lines: [Text]) {
   connected = rig.crew.connected()
-  for line in script.parse(lines.join("\n")) {
-    :act(action) = line.step else panic("a repair has only actions")
-    expect rig.crew.apply(action) is not none
-    rig.wall.apply(action)
-  }
+  rig.paste(lines)
 
   cells = rig.crew.flat_cells() else panic("a contradiction or an overlap is left")
   expect Set.of(cells.keys()) == Set.of(connected)
@@ -55,15 +92,18 @@ fn expect_to_mend(take rig: Rig, lines: [Text]) {
   expect rig.crew.cables.count((end, _) => cells.has(end.panel)) == seams
 
   expect settled_advice(edit rig.wall) == ["", "The connected panels need no repair."]
+  layout = listed_layout(lines)
+  expect layout == reported_layout(rig.wall)
+
   shown = shown_places(rig)
-  for line in lines {
+  for line in lines[..lines.size - layout.size] {
     (instruction, some(comment)) = line.cut_text("  # ") else panic("each line has a comment")
     name = instruction.words().list()[1].cut('.').0
     expect shown.has(comment) and Heading.all.any(top => comment.starts_with("{name}{top.arrow}"))
   }
 }
 
-test "each listed repair is accepted, mends the wall and has true comments" (seed: Int) {
+test "each listed repair is accepted, mends the wall and is drawn as it says" (seed: Int) {
   var rng = random.new(seed)
   (count, mistakes) = (8 + rng.below(5), rng.below(8))
   var rig = tangled_rig(edit rng, count, mistakes)
@@ -72,6 +112,23 @@ test "each listed repair is accepted, mends the wall and has true comments" (see
   advice = settled_advice(edit rig.wall)
   rig.wall.set_loss(0)
   for lines in listed_repairs(advice) { expect_to_mend(copy rig, lines) }
+}
+
+test "a repair leaves the cabling correct exactly when its layout matches the wall" (seed: Int) {
+  var rng = random.new(seed)
+  (count, mistakes) = (8 + rng.below(5), 1 + rng.below(5))
+  var rig = tangled_rig(edit rng, count, mistakes)
+  if each(false, true) { rig.apply(random_arrow(edit rng)) }
+  connected = rig.crew.connected()
+  for lines in listed_repairs(settled_advice(edit rig.wall)) {
+    var repaired = copy rig
+    repaired.paste(lines)
+    cables = repaired.crew.cables.filter((near, _) => connected.has(near.panel))
+    is_correct = cables.all((near, far) => repaired.crew.meet(near, far))
+
+    layout = listed_layout(lines)
+    expect not layout.is_empty() and rig.crew.hangs_as(layout) == is_correct
+  }
 }
 
 test "advice depends on the cables alone, and not on the network or where panels hang" (seed: Int) {

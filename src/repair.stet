@@ -1,5 +1,5 @@
 // Works out the wall that a repair's steps would leave, and the cables that it would then lack.
-import ./cabling { Cabling, Step }
+import ./cabling { Cabling, Link, Plug, Step }
 import ./geometry { Bounds, Cell, Connector, Pose, origin, touch }
 import ./messages { End, Serial }
 import ./tracing
@@ -19,6 +19,36 @@ spec fn would_touch(poses: Map<Serial, Pose>, near: End, far: End) -> Bool {
   poses.get(near.panel) is some(here)
     and poses.get(far.panel) is some(there)
     and touch(here, near.connector, there, far.connector)
+}
+
+// Whether the panels really hang as `poses` has them, once that's turned and moved.
+spec fn hang_as(real: Map<Serial, Pose>, poses: Map<Serial, Pose>, quarters: Int, offset: Cell) -> Bool {
+  every panel, pose in poses {
+    drawn = pose.turned(quarters)
+    real.get(panel) is some(hung)
+      and hung.top == drawn.top
+      and hung.cell.x == drawn.cell.x + offset.x
+      and hung.cell.y == drawn.cell.y + offset.y
+  }
+}
+
+// Every cable then joins two connectors that really touch, whether it was kept, moved or added.
+pub proof fn a_matching_layout_means_correct_cabling(
+  repair: Repair,
+  real: Map<Serial, Pose>,
+  quarters: Int,
+  offset: Cell,
+) {
+  require hang_as(real, repair.poses, quarters, offset)
+  claim every plug: Plug {
+    every link: Link {
+      if repair.cabling.panels.has(plug.panel) and repair.cabling.has_link(plug, link) {
+        tracing.ends_touch(real, plug, link)
+      }
+    }
+  }
+
+  claim every cable in repair.new_cables { would_touch(real, cable.0, cable.1) }
 }
 
 pub fn Repair.new(take cabling: Cabling, take steps: List<Step>) -> Repair {

@@ -15,7 +15,7 @@ pub type Trace {
   pub readonly conflict: Conflict?,
 }
 
-spec fn ends_touch(poses: Map<Serial, Pose>, plug: Plug, link: Link) -> Bool {
+pub spec fn ends_touch(poses: Map<Serial, Pose>, plug: Plug, link: Link) -> Bool {
   poses.get(plug.panel) is some(here)
     and poses.get(link.mate.panel) is some(there)
     and touch(here, link.near, there, link.far)
