@@ -1,9 +1,7 @@
 # Notes
 
 ## Open questions
-1. Should a repair's comments turn with the faulty report above them, or with the repaired wall's? The
-   two differ if the repair changes how the `arrow` line's panel lies against the anchor. They turn with
-   the repaired wall's, since otherwise rules 6 and 8 would break.
+None.
 
 ## Rules that must always hold
 1. On a correctly cabled wall that has settled, every connected panel knows where it really hangs and
@@ -16,16 +14,19 @@
 5. After any swaps, reboots and lost messages, the wall settles again once messages get through, and
    stays settled until something else changes.
 6. If I add a listed repair's lines to my file at that point, they're accepted. Once the wall settles it
-   has no contradiction or overlap, no more panels are cut off, and each comment is true.
+   has no contradiction or overlap, no more panels are cut off, each comment is true, and it's drawn with
+   exactly that repair's layout.
 7. If one replug gave a correctly cabled wall a contradiction or an overlap, undoing it is listed, unless
    the list stops at 20 or the search gives up.
 8. The advice comes only from the cables that the survey found, and is the same whatever the loss, delay
-   and seed. An `arrow` line only turns its comments. Asking for it changes nothing else, not even the
-   exit code.
+   and seed. An `arrow` line only turns its comments and layouts. Asking for it changes nothing else,
+   not even the exit code.
 9. On a correctly cabled wall, a true `arrow` line for any connected panel draws the connected panels
    just as they hang, whichever is the anchor.
 10. An `arrow` line that's accepted never changes which faults are found, which plugs I'm told to move,
     or the exit code.
+11. If a listed repair's layout, turned some way, is how the connected panels really hang, the repair
+    leaves them correctly cabled.
 
 ## Other rules
 - A panel keeps showing its last picture until a new survey finishes, unless it loses power.

@@ -85,22 +85,36 @@ panels that are cut off, and is the same whatever the loss, delay and seed.
 
 ```text
 Repair 1 of 2:
-  replug E.top E.bottom  # Ev at (1,1)
+  replug E.top E.bottom  # E^ at (1,1)
+  #    0   1   2
+  # 0  Iv  Hv  Gv
+  # 1  Fv  E^  Dv
+  # 2  Cv  Bv  Av
 Repair 2 of 2:
   replug E.right E.left  # E^ at (1,1)
+  #    0   1   2
+  # 0  A^  B^  C^
+  # 1  D^  E^  F^
+  # 2  G^  H^  I^
 ```
 
-**A repair makes the cabling possible, but only the crew's eyes can confirm its arrows.** Each comment
-gives the line's first panel as the repaired wall's report would draw it, so check that on the wall. A
-panel with three or four plugs out of place is repaired as if it were turned, so its arrow will be wrong.
-An `arrow` line turns each repair's comments as it would that repaired wall's report, which can be
-another way than the faulty report above them.
+**Compare a repair's whole layout with the wall, every name and every arrow. Don't follow a repair that
+doesn't match, even if it's the only one.** The cables can't tell which repair is right. A panel with
+three or four plugs out of place, for one, is repaired as if it were turned, which is wrong.
+A layout may be sideways or upside down as a whole, arrows and all, and still match. A true `arrow` line
+spares you turning it.
+
+Each repair ends with its layout, exactly as the repaired wall's report would print it, but behind `#`,
+so that all the indented lines can be pasted. Each other line's comment gives its first panel in that
+layout. True comments aren't enough: above, both are true, and only one repair is right. An `arrow` line
+turns each repair's comments and layout as it would that repaired wall's report, which can be another way
+than the faulty report above them.
 
 A repair pulls some cables, and then replugs some panels, once each at most. Each pull and each replug
 is a *step*. It leaves no contradiction or overlap, and cuts no panel off. The best repairs have the
 fewest steps, and among those the fewest pulls. They're all counted, and the first 20 are listed, in the
-order that their panels were first hung, and then top, right, bottom, left. Each ends with a `cable`
-line, which isn't a step, for each two panels that would touch without a cable. In their place may be:
+order that their panels were first hung, and then top, right, bottom, left. After its steps, each has
+a `cable` line for each two panels that would touch without a cable. In place of the repairs may be:
 
 | Advice | When |
 |-|-|
@@ -167,9 +181,9 @@ Checked on every call, by a check that's proved (src/repair.stet and src/tracing
   from the anchor. Every panel has a place of its own there, and every cable's ends touch. The ends of
   each new cable are proved to touch too. Making the copy, trying steps on it and the search itself are
   only tested, as is the rule that a repair cuts no panel off.
-- That doesn't show that a repair matches the real wall. Nor does the arrow in a comment on the panel that
-  the `arrow` line names, since it just repeats that line. To check such a repair, give the arrow of a
-  panel whose plugs aren't in doubt.
+- That doesn't show that a repair matches the real wall, which only the crew can see. But if that layout,
+  turned some way, is how the panels hang, it's proved that every cable of the copy, and every new one,
+  joins two connectors that really touch. Printing the layout is only tested.
 
 Where the proofs stop:
 - They don't say that a wall ever settles.
@@ -191,7 +205,9 @@ walls are compared with a model that keeps its own poses, cables and anchor (src
 - The best repairs are just those that trying every choice of steps finds, in order, on walls of up to 12
   panels. Undoing a single replug that made a fault is among them.
 - A listed repair's lines are accepted, leave no fault or missing cable, cut nothing off and have true
-  comments. The advice depends only on the cables, and changes nothing else that's printed.
+  comments. The wall is then drawn with exactly that repair's layout, and is correctly cabled exactly
+  when that layout, turned some way, is how it hangs.
+- The advice depends only on the cables, and changes nothing else that's printed.
 - Every printed place and arrow turns to suit the `arrow` line, and the pattern stays upright. Adding such
   lines to a file changes no tick, message, survey, fault, plug to move or exit code.
 - The search finishes at the sizes above, and gives up at its limit (test/repair.sh).

@@ -1,5 +1,6 @@
 // Tells the crew which plugs to move, in lines that can be added to the wall file.
 import ./cabling { Cabling }
+import ./drawing
 import ./faults { Placement }
 import ./framing { Framing }
 import ./messages { End }
@@ -11,36 +12,35 @@ import ./wall { Wall }
 const max_listed = 20
 
 // Follows the report on a settled wall. Apart from the anchor's findings, it uses only the names,
-// and the crew's arrow to turn the comments.
+// and the crew's arrow to turn the comments and layouts.
 pub fn print_advice(wall: Wall, print: fn(Str)) {
   anchor = wall.network.anchor else return
   findings =
     wall.network.panels[anchor].findings() else panic("the anchor of a settled wall has findings")
   print("")
-  for line in advice_lines(wall, Cabling(anchor, findings.entry_list())) { print(line) }
-}
-
-fn advice_lines(wall: Wall, cabling: Cabling) -> List<Text> {
+  cabling = Cabling(anchor, findings.entry_list())
   best = search.best_repairs(cabling) catch search.GaveUp(_) {
-    return ["Gave up looking for a repair."]
+    return print("Gave up looking for a repair.")
   }
 
-  if best.is_empty() { return ["No repair of {search.max_steps} steps or fewer."] }
+  if best.is_empty() {
+    return print("No repair of {search.max_steps} steps or fewer.")
+  }
 
-  var lines = List<Text>()
   for index, steps in best.first_items(max_listed) {
-    listed = repair_lines(wall, Repair(copy cabling, steps))
-    if listed.is_empty() { return ["The connected panels need no repair."] }
-    lines.push("Repair {index + 1} of {best.size}:")
-    lines.append(listed)
-  }
+    repair = Repair(copy cabling, steps)
+    if steps.is_empty() and repair.new_cables.is_empty() {
+      return print("The connected panels need no repair.")
+    }
 
-  lines
+    print("Repair {index + 1} of {best.size}:")
+    print_repair(wall, repair, print)
+  }
 }
 
 data Instruction { keyword: Text, ends: List<End> }
 
-fn repair_lines(wall: Wall, repair: Repair) -> List<Text> {
+fn print_repair(wall: Wall, repair: Repair, print: fn(Str)) {
   steps = repair.steps.map(step => match step {
     :unplug(end) => Instruction { keyword: "unplug", ends: [end] }
     :replug(first, second) => Instruction { keyword: "replug", ends: [first, second] }
@@ -52,9 +52,13 @@ fn repair_lines(wall: Wall, repair: Repair) -> List<Text> {
   // A repair can turn the arrow's panel against the anchor, so each has a framing of its own.
   placed = repair.poses.map((panel, pose) => Placement { panel, pose })
   framing = Framing(wall.arrow, placed, repair.bounds())
-  (steps + cables).map(instruction => {
+  for instruction in steps + cables {
     ends = instruction.ends.map(end => end_text(wall, end)).join(" ")
     panel = instruction.ends[0].panel
-    "  {instruction.keyword} {ends}  # {pose_text(wall, panel, repair.poses[panel], framing)}"
-  })
+    print(
+      "  {instruction.keyword} {ends}  # {pose_text(wall, panel, repair.poses[panel], framing)}"
+    )
+  }
+
+  drawing.print_layout(wall, framing.layout_of(placed), framing.bounds, line => print("  # {line}"))
 }

@@ -158,5 +158,9 @@ test "advice depends on the cables alone, and not on the network or where panels
   scattered.apply(arrow)
   with_arrow = settled_advice(edit scattered)
   expect settled_advice(edit rig.wall) == with_arrow
-  expect with_arrow.map(line => line.cut('#').0) == expected.map(line => line.cut('#').0)
+  expect without_comments(with_arrow) == without_comments(expected)
+}
+
+fn without_comments(advice: [Text]) -> List<Text> {
+  advice.filter(line => not line.starts_with("  # ")).map(line => "{line.cut('#').0}")
 }

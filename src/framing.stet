@@ -1,6 +1,6 @@
 // Turns what's printed, so that it agrees with the crew's `arrow` line. Faults and repairs are
 // found before anything is turned.
-import ./faults { Placement }
+import ./faults { Layout, Placement }
 import ./geometry { Bounds, Cell }
 import ./wall { Arrow }
 
@@ -26,8 +26,9 @@ pub fn quarters_to_turn(arrow: Arrow?, placed: [Placement]) -> Int {
   Int(top) - Int(named.pose.top)
 }
 
-pub fn Framing.turned(self, placement: Placement) -> Placement {
-  Placement { ..placement, pose: placement.pose.turned(@quarters) }
+// Returns the panels in each cell of the turned picture.
+pub fn Framing.layout_of(self, placed: [Placement]) -> Layout {
+  faults.layout(placed.map(each => Placement { ..each, pose: each.pose.turned(@quarters) }))
 }
 
 // Returns a cell's column and row in the turned picture, counted from the top left corner.

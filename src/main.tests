@@ -186,6 +186,10 @@ test "two crossed plugs have one repair" with scenarios {
   advice = """
     Repair 1 of 1:
       replug F.right F.bottom  # F^ at (1,1)
+      #    0   1   2   3
+      # 0  A^  B>  Cv  D^
+      # 1  E<  F^  G^  H>
+      # 2  I^  J^  K<  Lv
     """
   expect_advice(input, 1, advice)
 }
@@ -202,8 +206,16 @@ test "both repairs are listed if cables can't show which way a panel points" wit
   advice = """
     Repair 1 of 2:
       replug E.top E.bottom  # Ev at (1,1)
+      #    0   1   2
+      # 0  A^  B>  Cv
+      # 1  D<  Ev  F>
+      # 2  G^  Hv  I<
     Repair 2 of 2:
       replug E.right E.left  # E^ at (1,1)
+      #    0   1   2
+      # 0  A^  B>  Cv
+      # 1  D<  E^  F>
+      # 2  G^  Hv  I<
 
     The connected panels need no repair.
     """
@@ -225,6 +237,11 @@ test "two crossed cables are pulled and run again, on a poor network" with scena
       unplug G.left  # G^ at (2,1)
       cable F.right G.left  # F^ at (1,1)
       cable J.right K.left  # J^ at (1,2)
+      #    0   1   2   3
+      # 0  A^  B^  C^  D^
+      # 1  E^  F^  G^  H^
+      # 2  I^  J^  K^  L^
+      # 3  M^  N^  O^  P^
     """
   expect_advice(input, 1, advice, "--loss 30 --delay 4 --seed 7")
 }
@@ -238,6 +255,9 @@ test "a sound wall is told of a forgotten cable" with scenarios {
   advice = """
     Repair 1 of 1:
       cable B.right E.bottom  # B> at (1,0)
+      #    0   1   2
+      # 0  A^  B>  Cv
+      # 1  D<  Ev  F>
     """
   expect_advice(input, 0, advice)
 }
@@ -258,10 +278,19 @@ test "advice can replug the anchor and ignores what's cut off, but needs an anch
       unplug E.left  # E^ at (0,1)
       replug A.top A.right  # A^ at (0,0)
       replug G.top G.right  # G> at (2,1)
+      #    0   1   2   3
+      # 0  A^  B^  C^  D^
+      # 1  E^  F^  G>  H^
+      # 2  I^  J^  K^  L^
     Repair 2 of 2:
       unplug E.left  # E< at (1,3)
       replug A.right A.bottom  # A^ at (0,3)
       replug G.top G.right  # G^ at (1,1)
+      #    0   1   2
+      # 0  D<  H<  L<
+      # 1  C<  G^  K<
+      # 2  B<  F<  J<
+      # 3  A^  E<  I<
     """
   expect_advice(input, 1, advice)
 }
@@ -277,53 +306,149 @@ test "the first 20 repairs are listed, and all are counted" with scenarios {
     Repair 1 of 27:
       replug B.top B.right  # B^ at (1,1)
       cable B.bottom I.bottom  # B^ at (1,1)
+      #    0   1   2   3
+      # 0  .   C<  D^  E^
+      # 1  A^  B^  .   F>
+      # 2  .   Iv  Hv  G>
     Repair 2 of 27:
       replug B.top B.left  # B< at (1,1)
       cable B.left I.bottom  # B< at (1,1)
+      #    0   1   2   3
+      # 0  .   C<  D^  E^
+      # 1  A^  B<  .   F>
+      # 2  .   Iv  Hv  G>
     Repair 3 of 27:
       replug B.right B.bottom  # B^ at (2,1)
       cable A.top H.bottom  # A^ at (1,1)
       cable A.bottom D.bottom  # A^ at (1,1)
       cable A.left F.bottom  # A^ at (1,1)
       cable B.top I.bottom  # B^ at (2,1)
+      #    0   1   2
+      # 0  G<  H^  I^
+      # 1  F<  A^  B^
+      # 2  Ev  Dv  C>
     Repair 4 of 27:
       replug B.bottom B.left  # B> at (2,1)
       cable A.top H.bottom  # A^ at (1,1)
       cable A.bottom D.bottom  # A^ at (1,1)
       cable A.left F.bottom  # A^ at (1,1)
       cable B.left I.bottom  # B> at (2,1)
+      #    0   1   2
+      # 0  G<  H^  I^
+      # 1  F<  A^  B>
+      # 2  Ev  Dv  C>
     Repair 5 of 27:
       replug C.top C.bottom  # C^ at (2,2)
+      #    0   1   2   3   4
+      # 0  .   .   E<  F^  G^
+      # 1  .   .   D<  .   H>
+      # 2  A^  B^  C^  .   I>
     Repair 6 of 27:
       replug C.top C.left  # C< at (2,0)
+      #    0   1   2   3   4
+      # 0  A^  B^  C<  D^  E^
+      # 1  .   .   .   .   F>
+      # 2  .   .   Iv  Hv  G>
     Repair 7 of 27:
       replug C.right C.bottom  # C^ at (2,0)
+      #    0   1   2   3   4
+      # 0  A^  B^  C^  D^  E^
+      # 1  .   .   .   .   F>
+      # 2  .   .   Iv  Hv  G>
     Repair 8 of 27:
       replug C.right C.left  # Cv at (2,2)
+      #    0   1   2   3   4
+      # 0  .   .   E<  F^  G^
+      # 1  .   .   D<  .   H>
+      # 2  A^  B^  Cv  .   I>
     Repair 9 of 27:
       replug C.bottom C.left  # C> at (2,2)
+      #    0   1   2   3   4
+      # 0  .   .   E<  F^  G^
+      # 1  .   .   D<  .   H>
+      # 2  A^  B^  C>  .   I>
     Repair 10 of 27:
       replug D.top D.right  # D> at (2,1)
+      #    0   1   2   3
+      # 0  A^  B^  C^  .
+      # 1  .   .   D>  E^
+      # 2  .   .   .   F>
+      # 3  .   Iv  Hv  G>
     Repair 11 of 27:
       replug D.top D.left  # D^ at (2,1)
+      #    0   1   2   3
+      # 0  A^  B^  C^  .
+      # 1  .   .   D^  E^
+      # 2  .   .   .   F>
+      # 3  .   Iv  Hv  G>
     Repair 12 of 27:
       replug E.top E.bottom  # E> at (2,2)
+      #    0   1   2   3   4
+      # 0  A^  B^  C^  .   .
+      # 1  .   .   D>  .   .
+      # 2  .   .   E>  F^  G^
+      # 3  .   .   .   .   H>
+      # 4  .   .   .   .   I>
     Repair 13 of 27:
       replug E.top E.left  # E^ at (2,2)
+      #    0   1   2
+      # 0  A^  B^  C^
+      # 1  .   .   D>
+      # 2  .   .   E^
+      # 3  .   .   F>
+      # 4  Iv  Hv  G>
     Repair 14 of 27:
       replug E.right E.bottom  # E> at (2,2)
+      #    0   1   2
+      # 0  A^  B^  C^
+      # 1  .   .   D>
+      # 2  .   .   E>
+      # 3  .   .   F>
+      # 4  Iv  Hv  G>
     Repair 15 of 27:
       replug E.right E.left  # E< at (2,2)
+      #    0   1   2   3   4
+      # 0  A^  B^  C^  .   .
+      # 1  .   .   D>  .   .
+      # 2  .   .   E<  F^  G^
+      # 3  .   .   .   .   H>
+      # 4  .   .   .   .   I>
     Repair 16 of 27:
       replug E.bottom E.left  # Ev at (2,2)
+      #    0   1   2   3   4
+      # 0  A^  B^  C^  .   .
+      # 1  .   .   D>  .   .
+      # 2  .   .   Ev  F^  G^
+      # 3  .   .   .   .   H>
+      # 4  .   .   .   .   I>
     Repair 17 of 27:
       replug F.top F.right  # Fv at (2,2)
+      #    0   1   2   3
+      # 0  .   A^  B^  C^
+      # 1  .   .   .   D>
+      # 2  .   .   Fv  E>
+      # 3  Iv  Hv  G>  .
     Repair 18 of 27:
       replug F.top F.left  # F> at (2,2)
+      #    0   1   2   3
+      # 0  .   A^  B^  C^
+      # 1  .   .   .   D>
+      # 2  .   .   F>  E>
+      # 3  Iv  Hv  G>  .
     Repair 19 of 27:
       replug G.top G.bottom  # Gv at (0,2)
+      #    0   1   2
+      # 0  A^  B^  C^
+      # 1  .   .   D>
+      # 2  Gv  Fv  E>
+      # 3  H>  .   .
+      # 4  I>  .   .
     Repair 20 of 27:
       replug G.top G.left  # G> at (2,2)
+      #    0   1   2   3   4
+      # 0  .   .   A^  B^  C^
+      # 1  .   .   .   .   D>
+      # 2  Iv  Hv  G>  Fv  E>
     """
   expect_advice(input, 1, advice)
 }
@@ -349,6 +474,10 @@ test "five steps are too many, and four aren't" with scenarios {
       replug B3.top B3.right  # B3^ at (3,1)
       replug B5.top B5.right  # B5^ at (5,1)
       replug B7.top B7.right  # B7^ at (7,1)
+      #    0     1     2     3     4     5     6     7     8     9     10
+      # 0  A0^   A1^   A2^   A3^   A4^   A5^   A6^   A7^   A8^   A9^   A10^
+      # 1  B0^   B1^   B2^   B3^   B4^   B5^   B6^   B7^   B8^   B9^   B10^
+      # 2  C0^   C1^   C2^   C3^   C4^   C5^   C6^   C7^   C8^   C9^   C10^
     """
   expect_advice(input, 1, advice)
 }
@@ -646,6 +775,10 @@ test "faults and repairs turn with the picture" with scenarios {
 
     Repair 1 of 1:
       replug G.right G.bottom  # G^ at (2,1)
+      #    0   1   2   3
+      # 0  A>  B>  Cv  D^
+      # 1  E<  F^  G^  H>
+      # 2  I^  J^  K<  Lv
     """
   expect_output("--repair --pixels 1", input, 1, output)
 }
@@ -663,9 +796,17 @@ test "each repair's comments are turned as that repaired wall would be" with sce
     Repair 1 of 2:
       replug E.top E.bottom  # E^ at (1,1)
       cable A.right B.bottom  # Av at (2,2)
+      #    0   1   2
+      # 0  I>  H^  Gv
+      # 1  F<  E^  D>
+      # 2  C^  B<  Av
     Repair 2 of 2:
       replug E.right E.left  # E^ at (1,1)
       cable A.right B.bottom  # A^ at (0,0)
+      #    0   1   2
+      # 0  A^  B>  Cv
+      # 1  D<  E^  F>
+      # 2  G^  Hv  I<
     """
   expect_advice(input, 1, advice)
 }

@@ -22,7 +22,12 @@ spec fn would_touch(poses: Map<Serial, Pose>, near: End, far: End) -> Bool {
 }
 
 // Whether the panels really hang as `poses` has them, once that's turned and moved.
-spec fn hang_as(real: Map<Serial, Pose>, poses: Map<Serial, Pose>, quarters: Int, offset: Cell) -> Bool {
+spec fn hang_as(
+  real: Map<Serial, Pose>,
+  poses: Map<Serial, Pose>,
+  quarters: Int,
+  offset: Cell,
+) -> Bool {
   every panel, pose in poses {
     drawn = pose.turned(quarters)
     real.get(panel) is some(hung)

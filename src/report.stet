@@ -71,7 +71,7 @@ fn print_drawings(
   print: fn(Str),
 ) {
   Framing { quarters, bounds } = framing
-  layout = faults.layout(placed.map(each => framing.turned(each)))
+  layout = framing.layout_of(placed)
   print("")
   drawing.print_layout(wall, layout, bounds, print)
   print("")

@@ -32,10 +32,13 @@ advise() {
   awk -v RS= '{ last = $0 } END { print last }' report > advice
 }
 
+# Checks that a listed repair undoes those replugs, and ends with the correct wall's layout.
 expect_undone() {
   advise "$@"
+  wall "$1" "$2" | "$PROGRAM" --pixels 1 | awk -v RS= 'NR == 2' | sed 's/^/  # /' > layout
   shift 2
-  tr -d '\n' < advice | grep -qF ":$(replugs "$@" | tr -d '\n')"
+  { printf :; replugs "$@"; cat layout; } | tr -d '\n' > repair
+  tr -d '\n' < advice | grep -qFf repair
 }
 
 expect_undone 100 100 1,1,top,right
