@@ -903,3 +903,22 @@ test "a repair can be pasted with its layout, which is turned to suit the arrow"
     """
   expect_advice(input, 0, advice, "--loss 30 --delay 4 --seed 7")
 }
+
+test "a new cable's comment shows the panel that's wrong, though it's the second" with scenarios {
+  input = """
+    row A^ B^ C^
+    row D^ E^ F^
+    row G^ H^ I^
+    unplug F.bottom
+    replug I.left I.top
+    """
+  advice = """
+    Repair 1 of 1:
+      cable F.bottom I.right  # F^ at (2,1), I< at (2,2)
+      #    0   1   2
+      # 0  A^  B^  C^
+      # 1  D^  E^  F^
+      # 2  G^  H^  I<
+    """
+  expect_advice(input, 0, advice)
+}
