@@ -38,16 +38,17 @@ fn reported_layout(wall: Wall) -> List<Text> {
   text.split_text("\n\n")[1].lines().map(line => "{line}")
 }
 
-// Describes each panel as a comment would, counting from their top left corner.
-fn Crew.places(self, poses: Map<Serial, Pose>) -> List<Text> {
+// Describes each panel by name, as a comment would, counting from their top left corner.
+fn Crew.places(self, poses: Map<Serial, Pose>) -> Map<Text, Text> {
   bounds = model.bounds_of(poses.map((_, at) => at.cell))
-  poses.map((panel, at) => {
-    "{@names[panel]}{at.top.arrow} at ({at.cell.x - bounds.left},{at.cell.y - bounds.top})"
-  })
+  Map.of_pairs(poses.map((panel, at) => {
+    name = @names[panel]
+    (name, "{name}{at.top.arrow} at ({at.cell.x - bounds.left},{at.cell.y - bounds.top})")
+  }))
 }
 
 // Describes each connected panel as it shows itself, turned to suit the arrow.
-fn shown_places(rig: Rig) -> List<Text> {
+fn shown_places(rig: Rig) -> Map<Text, Text> {
   quarters = model.arrow_quarters(rig.crew, rig.wall)
   rig.crew.places(Map.of(rig.crew.connected(), panel => {
     view = rig.wall.network.panels[panel].view else panic("a connected panel is lit")
@@ -67,7 +68,7 @@ fn Crew.hangs_as(self, layout: [Text]) -> Bool {
 
   [0, 1, 2, 3].any(quarters => {
     real = Map.of(@connected(), panel => (panel, turned(@poses[panel], quarters)))
-    Set.of(@places(real)) == drawn
+    Set.of(@places(real).values()) == drawn
   })
 }
 
@@ -98,8 +99,9 @@ fn expect_to_mend(take rig: Rig, lines: [Text]) {
   shown = shown_places(rig)
   for line in lines[..lines.size - layout.size] {
     (instruction, some(comment)) = line.cut_text("  # ") else panic("each line has a comment")
-    name = instruction.words().list()[1].cut('.').0
-    expect shown.has(comment) and Heading.all.any(top => comment.starts_with("{name}{top.arrow}"))
+    var names = instruction.words().list()[1..].map(socket => socket.cut('.').0)
+    names.dedup()
+    expect comment == names.map(name => shown[name]).join(", ")
   }
 }
 
