@@ -105,10 +105,10 @@ A layout may be sideways or upside down as a whole, arrows and all, and still ma
 spares you turning it.
 
 Each repair ends with its layout, exactly as the repaired wall's report would print it, but behind `#`,
-so that all the indented lines can be pasted. Each other line's comment gives its first panel in that
-layout. True comments aren't enough: above, both are true, and only one repair is right. An `arrow` line
-turns each repair's comments and layout as it would that repaired wall's report, which can be another way
-than the faulty report above them.
+so that all the indented lines can be pasted. Each other line's comment gives its panel in that layout,
+and a `cable` line's gives both, in the line's order. True comments aren't enough: above, both are true,
+and only one repair is right. An `arrow` line turns each repair's comments and layout as it would that
+repaired wall's report, which can be another way than the faulty report above them.
 
 A repair pulls some cables, and then replugs some panels, once each at most. Each pull and each replug
 is a *step*. It leaves no contradiction or overlap, and cuts no panel off. The best repairs have the

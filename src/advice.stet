@@ -54,10 +54,10 @@ fn print_repair(wall: Wall, repair: Repair, print: fn(Str)) {
   framing = Framing(wall.arrow, placed, repair.bounds())
   for instruction in steps + cables {
     ends = instruction.ends.map(end => end_text(wall, end)).join(" ")
-    panel = instruction.ends[0].panel
-    print(
-      "  {instruction.keyword} {ends}  # {pose_text(wall, panel, repair.poses[panel], framing)}"
-    )
+    var panels = instruction.ends.map(end => end.panel)
+    panels.dedup()
+    comment = panels.map(panel => pose_text(wall, panel, repair.poses[panel], framing)).join(", ")
+    print("  {instruction.keyword} {ends}  # {comment}")
   }
 
   drawing.print_layout(wall, framing.layout_of(placed), framing.bounds, line => print("  # {line}"))

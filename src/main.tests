@@ -235,8 +235,8 @@ test "two crossed cables are pulled and run again, on a poor network" with scena
     Repair 1 of 1:
       unplug F.right  # F^ at (1,1)
       unplug G.left  # G^ at (2,1)
-      cable F.right G.left  # F^ at (1,1)
-      cable J.right K.left  # J^ at (1,2)
+      cable F.right G.left  # F^ at (1,1), G^ at (2,1)
+      cable J.right K.left  # J^ at (1,2), K^ at (2,2)
       #    0   1   2   3
       # 0  A^  B^  C^  D^
       # 1  E^  F^  G^  H^
@@ -254,7 +254,7 @@ test "a sound wall is told of a forgotten cable" with scenarios {
     """
   advice = """
     Repair 1 of 1:
-      cable B.right E.bottom  # B> at (1,0)
+      cable B.right E.bottom  # B> at (1,0), Ev at (1,1)
       #    0   1   2
       # 0  A^  B>  Cv
       # 1  D<  Ev  F>
@@ -305,34 +305,34 @@ test "the first 20 repairs are listed, and all are counted" with scenarios {
   advice = """
     Repair 1 of 27:
       replug B.top B.right  # B^ at (1,1)
-      cable B.bottom I.bottom  # B^ at (1,1)
+      cable B.bottom I.bottom  # B^ at (1,1), Iv at (1,2)
       #    0   1   2   3
       # 0  .   C<  D^  E^
       # 1  A^  B^  .   F>
       # 2  .   Iv  Hv  G>
     Repair 2 of 27:
       replug B.top B.left  # B< at (1,1)
-      cable B.left I.bottom  # B< at (1,1)
+      cable B.left I.bottom  # B< at (1,1), Iv at (1,2)
       #    0   1   2   3
       # 0  .   C<  D^  E^
       # 1  A^  B<  .   F>
       # 2  .   Iv  Hv  G>
     Repair 3 of 27:
       replug B.right B.bottom  # B^ at (2,1)
-      cable A.top H.bottom  # A^ at (1,1)
-      cable A.bottom D.bottom  # A^ at (1,1)
-      cable A.left F.bottom  # A^ at (1,1)
-      cable B.top I.bottom  # B^ at (2,1)
+      cable A.top H.bottom  # A^ at (1,1), H^ at (1,0)
+      cable A.bottom D.bottom  # A^ at (1,1), Dv at (1,2)
+      cable A.left F.bottom  # A^ at (1,1), F< at (0,1)
+      cable B.top I.bottom  # B^ at (2,1), I^ at (2,0)
       #    0   1   2
       # 0  G<  H^  I^
       # 1  F<  A^  B^
       # 2  Ev  Dv  C>
     Repair 4 of 27:
       replug B.bottom B.left  # B> at (2,1)
-      cable A.top H.bottom  # A^ at (1,1)
-      cable A.bottom D.bottom  # A^ at (1,1)
-      cable A.left F.bottom  # A^ at (1,1)
-      cable B.left I.bottom  # B> at (2,1)
+      cable A.top H.bottom  # A^ at (1,1), H^ at (1,0)
+      cable A.bottom D.bottom  # A^ at (1,1), Dv at (1,2)
+      cable A.left F.bottom  # A^ at (1,1), F< at (0,1)
+      cable B.left I.bottom  # B> at (2,1), I^ at (2,0)
       #    0   1   2
       # 0  G<  H^  I^
       # 1  F<  A^  B>
@@ -795,14 +795,14 @@ test "each repair's comments are turned as that repaired wall would be" with sce
   advice = """
     Repair 1 of 2:
       replug E.top E.bottom  # E^ at (1,1)
-      cable A.right B.bottom  # Av at (2,2)
+      cable A.right B.bottom  # Av at (2,2), B< at (1,2)
       #    0   1   2
       # 0  I>  H^  Gv
       # 1  F<  E^  D>
       # 2  C^  B<  Av
     Repair 2 of 2:
       replug E.right E.left  # E^ at (1,1)
-      cable A.right B.bottom  # A^ at (0,0)
+      cable A.right B.bottom  # A^ at (0,0), B> at (1,0)
       #    0   1   2
       # 0  A^  B>  Cv
       # 1  D<  E^  F>
