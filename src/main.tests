@@ -7,6 +7,7 @@ const crossed: Str = embed "../examples/crossed.wall"
 const stage_output: Str = embed "../test/expected/stage.txt"
 const repairs_output: Str = embed "../test/expected/repairs.txt"
 const crossed_output: Str = embed "../test/expected/crossed.txt"
+const chain_output: Str = embed "../test/expected/chain.txt"
 
 fn with_tool(scene: fn()) {
   scenarios.run(main, autostart: false, files: [("stage", stage)], scene)
@@ -921,4 +922,22 @@ test "a new cable's comment shows the panel that's wrong, though it's the second
       # 2  G^  H^  I<
     """
   expect_advice(input, 0, advice)
+}
+
+test "the right repair of a chained wall comes first of 43, as the most compact" with scenarios {
+  input = """
+    row A^ B^ C^ D^ E^ F^ G^ H^ I^ J^
+    row K^ L^ M^ N^ O^ P^ Q^ R^ S^ T^
+    unplug A.bottom
+    unplug B.bottom
+    unplug C.bottom
+    unplug D.bottom
+    unplug E.bottom
+    unplug F.bottom
+    unplug G.bottom
+    unplug H.bottom
+    unplug I.bottom
+    replug L.top L.left
+    """
+  expect_output("--repair --pixels 1", input, 1, chain_output.trim_suffix("\n"))
 }

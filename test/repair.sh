@@ -60,3 +60,32 @@ curls=$(for x in 100 200 300 400; do
 done)
 advise 500 1 $curls
 [ "$(cat advice)" = 'Gave up looking for a repair.' ]
+
+# A 16 by 9 wall is chained back and forth, and each replug that it allows is made, shown and undone.
+wall 16 9 > chain.wall
+awk 'BEGIN {
+  split("top right bottom left", side)
+  for (y = 0; y < 9; y++) for (x = 0; x < 16; x++) {
+    if (y < 8 && x != 15 * (1 - y % 2)) printf "unplug P%d_%d.bottom\n", x, y
+  }
+  for (y = 0; y < 9; y++) for (x = 0; x < 16; x++) {
+    has_plug[1] = y > 0 && x == 15 * (y % 2)
+    has_plug[2] = x < 15
+    has_plug[3] = y < 8 && x == 15 * (1 - y % 2)
+    has_plug[4] = x > 0
+    for (a = 1; a < 4; a++) for (b = a + 1; b <= 4; b++) if (has_plug[a] || has_plug[b]) {
+      line = sprintf("replug P%d_%d.%s P%d_%d.%s", x, y, side[a], x, y, side[b])
+      printf "%s\nshow\n%s\n", line, line
+      print line > "replugs"
+    }
+  }
+}' >> chain.wall
+
+# Undoing it is listed for all that make a fault, which on a chain is an overlap.
+listed=$("$PROGRAM" chain.wall --repair --pixels 1 | awk '
+  /^Settled / { getline undo < "replugs"; is_faulty = 0 }
+  /^Overlap / && !is_faulty { is_faulty = 1; faults++ }
+  is_faulty && index($0, "  " undo "  # ") == 1 { listed++ }
+  END { print listed " of " faults }')
+echo "the right repair is listed for $listed"
+[ "$listed" = '490 of 490' ]
