@@ -44,11 +44,21 @@ fn Crew.repairs_among(self, steps: [Step], count: Int, panels: Int) -> List<List
 
 fn pulls_in(repair: [Step]) -> Int { repair.count(step => step is :unplug(_)) }
 
+// Returns the width times the height of the wall that a repair leaves.
+fn Crew.area_after(self, repair: [Step]) -> Int {
+  var crew = copy self
+  for step in repair { _ = crew.apply(crew.action_for(step)) }
+  cells = crew.flat_cells() else panic("a repair leaves no fault")
+  Set.of(cells.map((_, cell) => cell.x)).size * Set.of(cells.map((_, cell) => cell.y)).size
+}
+
 fn Crew.best_by_trying_all(self) -> List<List<Step>> {
   for count in 0..=4 {
     repairs = @repairs_among(@all_steps(), count, @connected().size)
     fewest = repairs.map(repair => pulls_in(repair)).min() else continue
-    return repairs.filter(repair => pulls_in(repair) == fewest)
+    return repairs
+      .filter(repair => pulls_in(repair) == fewest)
+      .sorted_by(repair => @area_after(repair))
   }
 
   []
@@ -84,6 +94,23 @@ test "the search finds what trying everything does, on five panels in a tangle" 
   }
 
   expect lengths == Set.of([0, 1, 2, 3, 4, none])
+}
+
+// A chain has many ways to bend, so this is where the order decides what's listed.
+test "the most compact repairs of a chained wall come first, however it's bent" (seed: Int) {
+  var rng = random.new(seed), rig = Rig { wall: Wall(perfect) }
+  for place in 0..12 {
+    rig.apply(:hang("P{place}", pose(place % 6, place / 6, pick(edit rng, Heading.all))))
+  }
+
+  for place in 0..5 {
+    connector = rig.crew.poses[place].connector_toward(:down)
+    rig.apply(:unplug(Socket { panel: "P{place}", connector }))
+  }
+
+  rig.apply(:anchor(pick(edit rng, rig.crew.names)))
+  for _ in 0..3 { rig.apply(model.random_replug(edit rng)) }
+  expect best_repairs(surveyed_cabling(edit rig.wall)) == rig.crew.best_by_trying_all()
 }
 
 test "undoing one replug is among the best repairs, whenever it made a fault" (seed: Int) {
