@@ -112,9 +112,13 @@ repaired wall's report, which can be another way than the faulty report above th
 
 A repair pulls some cables, and then replugs some panels, once each at most. Each pull and each replug
 is a *step*. It leaves no contradiction or overlap, and cuts no panel off. The best repairs have the
-fewest steps, and among those the fewest pulls. They're all counted, and the first 20 are listed, in the
-order that their panels were first hung, and then top, right, bottom, left. After its steps, each has
-a `cable` line for each two panels that would touch without a cable. In place of the repairs may be:
+fewest steps, and among those the fewest pulls. After its steps, each has a `cable` line for each two
+panels that would touch without a cable.
+
+The best repairs are all counted, and ordered by the width times the height of their layouts, smallest
+first. Ties go by the order that their panels were first hung, and then top, right, bottom, left. The
+first 20 are listed. **That order is a guess that favors compact walls, and the right repair can still be
+left out.** In place of the repairs may be:
 
 | Advice | When |
 |-|-|
@@ -203,7 +207,8 @@ walls are compared with a model that keeps its own poses, cables and anchor (src
 - The report lists each contradiction, overlap and panel that's cut off, once.
 - The network loses and delays messages as was asked, and the same input gives the same output.
 - The best repairs are just those that trying every choice of steps finds, in order, on walls of up to 12
-  panels. Undoing a single replug that made a fault is among them.
+  panels. Undoing a single replug that made a fault is among them, and on a 16 by 9 wall that's chained
+  back and forth, it's always among the 20 that are listed (test/repair.sh).
 - A listed repair's lines are accepted, leave no fault or missing cable, cut nothing off and have true
   comments. The wall is then drawn with exactly that repair's layout, and is correctly cabled exactly
   when that layout, turned some way, is how it hangs.

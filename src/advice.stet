@@ -7,6 +7,7 @@ import ./messages { End }
 import ./repair { Repair }
 import ./report { end_text, pose_text }
 import ./search
+import ./tracing
 import ./wall { Wall }
 
 const max_listed = 20
@@ -51,7 +52,7 @@ fn print_repair(wall: Wall, repair: Repair, print: fn(Str)) {
 
   // A repair can turn the arrow's panel against the anchor, so each has a framing of its own.
   placed = repair.poses.map((panel, pose) => Placement { panel, pose })
-  framing = Framing(wall.arrow, placed, repair.bounds())
+  framing = Framing(wall.arrow, placed, tracing.bounds_of(repair.poses))
   for instruction in steps + cables {
     ends = instruction.ends.map(end => end_text(wall, end)).join(" ")
     var panels = instruction.ends.map(end => end.panel)

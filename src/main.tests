@@ -296,7 +296,7 @@ test "advice can replug the anchor and ignores what's cut off, but needs an anch
   expect_advice(input, 1, advice)
 }
 
-test "the first 20 repairs are listed, and all are counted" with scenarios {
+test "the 20 most compact repairs are listed, and all are counted" with scenarios {
   input = """
     row A^ B^ C^ D^ E^ F^ G^ H^ I^
     replug C.right C.bottom
@@ -305,20 +305,6 @@ test "the first 20 repairs are listed, and all are counted" with scenarios {
     """
   advice = """
     Repair 1 of 27:
-      replug B.top B.right  # B^ at (1,1)
-      cable B.bottom I.bottom  # B^ at (1,1), Iv at (1,2)
-      #    0   1   2   3
-      # 0  .   C<  D^  E^
-      # 1  A^  B^  .   F>
-      # 2  .   Iv  Hv  G>
-    Repair 2 of 27:
-      replug B.top B.left  # B< at (1,1)
-      cable B.left I.bottom  # B< at (1,1), Iv at (1,2)
-      #    0   1   2   3
-      # 0  .   C<  D^  E^
-      # 1  A^  B<  .   F>
-      # 2  .   Iv  Hv  G>
-    Repair 3 of 27:
       replug B.right B.bottom  # B^ at (2,1)
       cable A.top H.bottom  # A^ at (1,1), H^ at (1,0)
       cable A.bottom D.bottom  # A^ at (1,1), Dv at (1,2)
@@ -328,7 +314,7 @@ test "the first 20 repairs are listed, and all are counted" with scenarios {
       # 0  G<  H^  I^
       # 1  F<  A^  B^
       # 2  Ev  Dv  C>
-    Repair 4 of 27:
+    Repair 2 of 27:
       replug B.bottom B.left  # B> at (2,1)
       cable A.top H.bottom  # A^ at (1,1), H^ at (1,0)
       cable A.bottom D.bottom  # A^ at (1,1), Dv at (1,2)
@@ -338,59 +324,85 @@ test "the first 20 repairs are listed, and all are counted" with scenarios {
       # 0  G<  H^  I^
       # 1  F<  A^  B>
       # 2  Ev  Dv  C>
+    Repair 3 of 27:
+      replug H.right H.bottom  # H< at (0,1)
+      cable A.bottom H.right  # A^ at (0,0), H< at (0,1)
+      cable B.bottom I.top  # B^ at (1,0), I^ at (1,1)
+      cable D.bottom I.right  # D> at (2,1), I^ at (1,1)
+      cable F.bottom I.bottom  # Fv at (1,2), I^ at (1,1)
+      #    0   1   2
+      # 0  A^  B^  C^
+      # 1  H<  I^  D>
+      # 2  Gv  Fv  E>
+    Repair 4 of 27:
+      replug H.bottom H.left  # H^ at (0,1)
+      cable A.bottom H.top  # A^ at (0,0), H^ at (0,1)
+      cable B.bottom I.top  # B^ at (1,0), I^ at (1,1)
+      cable D.bottom I.right  # D> at (2,1), I^ at (1,1)
+      cable F.bottom I.bottom  # Fv at (1,2), I^ at (1,1)
+      #    0   1   2
+      # 0  A^  B^  C^
+      # 1  H^  I^  D>
+      # 2  Gv  Fv  E>
     Repair 5 of 27:
+      replug B.top B.right  # B^ at (1,1)
+      cable B.bottom I.bottom  # B^ at (1,1), Iv at (1,2)
+      #    0   1   2   3
+      # 0  .   C<  D^  E^
+      # 1  A^  B^  .   F>
+      # 2  .   Iv  Hv  G>
+    Repair 6 of 27:
+      replug B.top B.left  # B< at (1,1)
+      cable B.left I.bottom  # B< at (1,1), Iv at (1,2)
+      #    0   1   2   3
+      # 0  .   C<  D^  E^
+      # 1  A^  B<  .   F>
+      # 2  .   Iv  Hv  G>
+    Repair 7 of 27:
+      replug H.top H.right  # H< at (1,1)
+      cable A.bottom H.right  # A^ at (1,0), H< at (1,1)
+      #    0   1   2   3
+      # 0  .   A^  B^  C^
+      # 1  Iv  H<  .   D>
+      # 2  .   Gv  Fv  E>
+    Repair 8 of 27:
+      replug H.top H.left  # Hv at (1,1)
+      cable A.bottom H.bottom  # A^ at (1,0), Hv at (1,1)
+      #    0   1   2   3
+      # 0  .   A^  B^  C^
+      # 1  Iv  Hv  .   D>
+      # 2  .   Gv  Fv  E>
+    Repair 9 of 27:
       replug C.top C.bottom  # C^ at (2,2)
       #    0   1   2   3   4
       # 0  .   .   E<  F^  G^
       # 1  .   .   D<  .   H>
       # 2  A^  B^  C^  .   I>
-    Repair 6 of 27:
+    Repair 10 of 27:
       replug C.top C.left  # C< at (2,0)
       #    0   1   2   3   4
       # 0  A^  B^  C<  D^  E^
       # 1  .   .   .   .   F>
       # 2  .   .   Iv  Hv  G>
-    Repair 7 of 27:
+    Repair 11 of 27:
       replug C.right C.bottom  # C^ at (2,0)
       #    0   1   2   3   4
       # 0  A^  B^  C^  D^  E^
       # 1  .   .   .   .   F>
       # 2  .   .   Iv  Hv  G>
-    Repair 8 of 27:
+    Repair 12 of 27:
       replug C.right C.left  # Cv at (2,2)
       #    0   1   2   3   4
       # 0  .   .   E<  F^  G^
       # 1  .   .   D<  .   H>
       # 2  A^  B^  Cv  .   I>
-    Repair 9 of 27:
+    Repair 13 of 27:
       replug C.bottom C.left  # C> at (2,2)
       #    0   1   2   3   4
       # 0  .   .   E<  F^  G^
       # 1  .   .   D<  .   H>
       # 2  A^  B^  C>  .   I>
-    Repair 10 of 27:
-      replug D.top D.right  # D> at (2,1)
-      #    0   1   2   3
-      # 0  A^  B^  C^  .
-      # 1  .   .   D>  E^
-      # 2  .   .   .   F>
-      # 3  .   Iv  Hv  G>
-    Repair 11 of 27:
-      replug D.top D.left  # D^ at (2,1)
-      #    0   1   2   3
-      # 0  A^  B^  C^  .
-      # 1  .   .   D^  E^
-      # 2  .   .   .   F>
-      # 3  .   Iv  Hv  G>
-    Repair 12 of 27:
-      replug E.top E.bottom  # E> at (2,2)
-      #    0   1   2   3   4
-      # 0  A^  B^  C^  .   .
-      # 1  .   .   D>  .   .
-      # 2  .   .   E>  F^  G^
-      # 3  .   .   .   .   H>
-      # 4  .   .   .   .   I>
-    Repair 13 of 27:
+    Repair 14 of 27:
       replug E.top E.left  # E^ at (2,2)
       #    0   1   2
       # 0  A^  B^  C^
@@ -398,7 +410,7 @@ test "the first 20 repairs are listed, and all are counted" with scenarios {
       # 2  .   .   E^
       # 3  .   .   F>
       # 4  Iv  Hv  G>
-    Repair 14 of 27:
+    Repair 15 of 27:
       replug E.right E.bottom  # E> at (2,2)
       #    0   1   2
       # 0  A^  B^  C^
@@ -406,37 +418,7 @@ test "the first 20 repairs are listed, and all are counted" with scenarios {
       # 2  .   .   E>
       # 3  .   .   F>
       # 4  Iv  Hv  G>
-    Repair 15 of 27:
-      replug E.right E.left  # E< at (2,2)
-      #    0   1   2   3   4
-      # 0  A^  B^  C^  .   .
-      # 1  .   .   D>  .   .
-      # 2  .   .   E<  F^  G^
-      # 3  .   .   .   .   H>
-      # 4  .   .   .   .   I>
     Repair 16 of 27:
-      replug E.bottom E.left  # Ev at (2,2)
-      #    0   1   2   3   4
-      # 0  A^  B^  C^  .   .
-      # 1  .   .   D>  .   .
-      # 2  .   .   Ev  F^  G^
-      # 3  .   .   .   .   H>
-      # 4  .   .   .   .   I>
-    Repair 17 of 27:
-      replug F.top F.right  # Fv at (2,2)
-      #    0   1   2   3
-      # 0  .   A^  B^  C^
-      # 1  .   .   .   D>
-      # 2  .   .   Fv  E>
-      # 3  Iv  Hv  G>  .
-    Repair 18 of 27:
-      replug F.top F.left  # F> at (2,2)
-      #    0   1   2   3
-      # 0  .   A^  B^  C^
-      # 1  .   .   .   D>
-      # 2  .   .   F>  E>
-      # 3  Iv  Hv  G>  .
-    Repair 19 of 27:
       replug G.top G.bottom  # Gv at (0,2)
       #    0   1   2
       # 0  A^  B^  C^
@@ -444,12 +426,34 @@ test "the first 20 repairs are listed, and all are counted" with scenarios {
       # 2  Gv  Fv  E>
       # 3  H>  .   .
       # 4  I>  .   .
-    Repair 20 of 27:
+    Repair 17 of 27:
       replug G.top G.left  # G> at (2,2)
       #    0   1   2   3   4
       # 0  .   .   A^  B^  C^
       # 1  .   .   .   .   D>
       # 2  Iv  Hv  G>  Fv  E>
+    Repair 18 of 27:
+      replug G.right G.bottom  # Gv at (2,2)
+      #    0   1   2   3   4
+      # 0  .   .   A^  B^  C^
+      # 1  .   .   .   .   D>
+      # 2  Iv  Hv  Gv  Fv  E>
+    Repair 19 of 27:
+      replug G.right G.left  # G^ at (0,2)
+      #    0   1   2
+      # 0  A^  B^  C^
+      # 1  .   .   D>
+      # 2  G^  Fv  E>
+      # 3  H>  .   .
+      # 4  I>  .   .
+    Repair 20 of 27:
+      replug G.bottom G.left  # G< at (0,2)
+      #    0   1   2
+      # 0  A^  B^  C^
+      # 1  .   .   D>
+      # 2  G<  Fv  E>
+      # 3  H>  .   .
+      # 4  I>  .   .
     """
   expect_advice(input, 1, advice)
 }

@@ -1,6 +1,6 @@
 // Works out the wall that a repair's steps would leave, and the cables that it would then lack.
 import ./cabling { Cabling, Link, Plug, Step }
-import ./geometry { Bounds, Cell, Connector, Pose, origin, touch }
+import ./geometry { Cell, Connector, Pose, touch }
 import ./messages { End, Serial }
 import ./tracing
 
@@ -60,12 +60,6 @@ pub fn Repair.new(take cabling: Cabling, take steps: List<Step>) -> Repair {
   for step in steps { cabling.toggle(step) }
   poses = tracing.lay_out(cabling) else panic("a repair leaves no fault")
   Repair { steps, new_cables: missing_cables(cabling, poses), cabling, poses }
-}
-
-pub fn Repair.bounds(self) -> Bounds {
-  var bounds = Bounds.around(origin.cell)
-  for _, pose in @poses { bounds = bounds.union(Bounds.around(pose.cell)) }
-  bounds
 }
 
 // Returns each two connectors that touch without a cable, in order.

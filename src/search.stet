@@ -24,23 +24,28 @@ fn Budget.after(self, step: Step) -> Budget? {
   }
 }
 
+// A repair's steps, and the width times the height of its layout.
+type Found { steps: List<Step>, area: Int }
+
 type Search {
   cabling: Cabling,
   effort_left: Int,
   taken: List<Step> = [],
   // Every repair with one of these steps is found on another branch, so none is found twice.
   tried: Set<Step> = Set(),
-  found: List<List<Step>> = [],
+  found: List<Found> = [],
 }
 
-// Returns the steps of each best repair, all in order. A sound wall has one, with no steps.
+// Returns the steps of each best repair, the most compact first, and otherwise in the order of
+// their steps. A sound wall has one, with no steps.
 pub fn best_repairs(cabling: Cabling, effort: Int = max_effort) -> List<List<Step>> {
   var search = Search { cabling, effort_left: effort }
   for steps in 0..=max_steps {
     for pulls in 0..=steps {
       search.explore(Budget { pulls, replugs: steps - pulls }, [], cabling.panels)
       if not search.found.is_empty() {
-        return search.found.sorted_by(repair => repair.map(step => step.rank()))
+        search.found.sort_by(repair => (repair.area, repair.steps.map(step => step.rank())))
+        return search.found.map(repair => repair.steps)
       }
     }
   }
@@ -80,7 +85,10 @@ fn Search.is_second_replug(self, step: Step) -> Bool {
 // No conflict is left, but the steps may have cut a panel off.
 fn Search.keep_if_whole(edit self) {
   @spend(@cabling.panels.size)
-  if tracing.lay_out(@cabling) is not none { @found.push(@taken.sorted_by(step => step.rank())) }
+  poses = tracing.lay_out(@cabling) else return
+  bounds = tracing.bounds_of(poses)
+  steps = @taken.sorted_by(step => step.rank())
+  @found.push(Found { steps, area: bounds.columns() * bounds.rows() })
 }
 
 // Adds to the known conflicts until no other is apart from them all. Returns none if that makes

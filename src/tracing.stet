@@ -1,6 +1,6 @@
 // Follows cables from one panel, to find where they put the others, or why they can't be right.
 import ./cabling { Cabling, Link, Plug }
-import ./geometry { Cell, Connector, Pose, origin, touch }
+import ./geometry { Bounds, Cell, Connector, Pose, origin, touch }
 import ./messages { End, Serial }
 
 // The plugs along a loop that disagrees, or along a path between two panels that land on one place.
@@ -146,4 +146,11 @@ pub fn lay_out(cabling: Cabling) -> Map<Serial, Pose>? {
 
   Trace { poses, conflict } = follow(cabling, cabling.anchor, Set())
   if conflict is none and cabling.panels.all(panel => poses.has(panel)) { poses } else { none }
+}
+
+// The poses are seen from the anchor, so one of them is the origin.
+pub fn bounds_of(poses: Map<Serial, Pose>) -> Bounds {
+  var bounds = Bounds.around(origin.cell)
+  for _, pose in poses { bounds = bounds.union(Bounds.around(pose.cell)) }
+  bounds
 }
