@@ -42,6 +42,11 @@ With no file, it reads standard input, and `--help` lists the options. The exit 
 as the file leaves it: 0 if it's sound, 1 if it has a fault, a panel that's cut off or no anchor, and 3
 if it didn't settle. Bad input gives 2, a failure to write the output 101, and a closed pipe 141.
 
+**Compare the layout with the wall, even when nothing is reported.** No panel can detect wrong cabling
+that describes some other possible wall, so that wall is drawn. In particular, a wall that's cabled as
+seen from behind, with `left` and `right` exchanged on every panel, is drawn mirrored, with no repair
+needed and exit code 0.
+
 ## Wall files
 
 A panel is written as its name and an arrow, `^`, `>`, `v` or `<`, for where its own top edge points.
@@ -141,8 +146,7 @@ another, as it also does if one takes too long.
 A *contradiction* is a cable whose ends don't touch in the discovered layout. It's listed with its loop,
 and at least one cable on that loop is wrong. Which loops are listed can depend on the messages'
 timing, and the cables to check first are only a hint. An *overlap* is a place that several panels
-claim. No panel can detect wrong cabling that describes some other possible wall, so that wall is drawn.
-Panels that are cut off from the anchor are listed, but their cables aren't checked.
+claim. Panels that are cut off from the anchor are listed, but their cables aren't checked.
 
 ## What's proved, and what's tested
 

@@ -945,3 +945,43 @@ test "the right repair of a chained wall comes first of 43, as the most compact"
     """
   expect_output("--repair --pixels 1", input, 1, chain_output.trim_suffix("\n"))
 }
+
+test "a wall that's cabled as seen from behind is drawn mirrored, and needs no repair"
+    with scenarios {
+  input = """
+    row A^ B^ C^
+    row D^ E^ F^
+    row G^ H^ I^
+    replug A.left A.right
+    replug B.left B.right
+    replug C.left C.right
+    replug D.left D.right
+    replug E.left E.right
+    replug F.left F.right
+    replug G.left G.right
+    replug H.left H.right
+    replug I.left I.right
+    """
+  output = """
+    Settled by tick 13, with 0 of 99 messages lost.
+    Survey 1 from anchor A found 9 panels, 3 wide and 3 high.
+
+       0   1   2
+    0  C^  B^  A^
+    1  F^  E^  D^
+    2  I^  H^  G^
+
+    +--+--+--+
+    |a |b |c |
+    +--+--+--+
+    |01|. |01|
+    +--+--+--+
+    |a |b |c |
+    +--+--+--+
+
+    No contradictions or overlaps.
+
+    The connected panels need no repair.
+    """
+  expect_output("--repair --pixels 1", input, 0, output)
+}
