@@ -985,3 +985,40 @@ test "a wall that's cabled as seen from behind is drawn mirrored, and needs no r
     """
   expect_output("--repair --pixels 1", input, 0, output)
 }
+
+test "a wait of more than a million ticks is refused before anything is drawn" with scenarios {
+  wanted = "a number of ticks from 0 to 1,000,000"
+  stderr = "tiles: line 3: expected {wanted}, but found \"1000001\"\n"
+  with_tool(() => {
+    expect run_command("", input: "row A^ B^\nshow\nwait 1000001\n")
+      == CommandResult { exit_code: 2, stderr }
+  })
+}
+
+test "a wait of a million ticks is carried out" with scenarios {
+  input = """
+    row A^ B^
+    wait 1000000
+    """
+  output = """
+    Settled by tick 1000000, with 0 of 500003 messages lost.
+    Survey 1 from anchor A found 2 panels, 2 wide and 1 high.
+
+       0   1
+    0  A^  B^
+
+    +--+--+
+    |a |b |
+    +--+--+
+
+    No contradictions or overlaps.
+    """
+  expect_output("--pixels 1", input, 0, output)
+}
+
+test "the limit is for each wait, and not for their sum or for --ticks" with scenarios {
+  with_tool(() => {
+    outcome = run_command("--ticks 9999999999999", input: "row A^\nwait 1000000\nwait 1\n")
+    expect outcome.exit_code == 0 and outcome.stdout.starts_with("Settled by tick 1000001, ")
+  })
+}
