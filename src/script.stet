@@ -3,7 +3,11 @@ import ./geometry { Cell, Connector, Heading, Pose }
 import ./network { Percent }
 import ./wall { Action, Socket }
 
-pub type Step = act(Action) | loss(Percent) | wait(ticks: Size) | show
+// Every tick of a wait is simulated, so a mistyped one could otherwise run for days.
+const max_wait = 1_000_000
+pub type Ticks = Int where 0 <= it <= max_wait
+
+pub type Step = act(Action) | loss(Percent) | wait(Ticks) | show
 
 pub data Line { number: Int, step: Step }
 

@@ -55,6 +55,20 @@ test "each other kind of line" {
   expect steps("loss 100\nwait 0\nshow") == [:loss(100), :wait(0), :show]
 }
 
+test "a wait is read exactly when it's at most a million ticks, however many digits it has" (
+  leading: u8,
+  last: u8,
+) {
+  zeros = each(0..30)
+  word = "{leading}{"0".repeat(zeros)}{last % 10}"
+  if word.to_float() is some(size) and size <= 1e6 {
+    expect steps("wait {word}") is [:wait(count)] and F64(count) == size
+  } else {
+    expect mistake("wait {word}")
+      == "1: expected a number of ticks from 0 to 1,000,000, but found \"{word}\""
+  }
+}
+
 test mistake {
   "\nswap A"             => `2: expected a line like "swap A B", but found "swap A"`
   "row A"                => `1: expected a name of letters, digits and underscores, and then ^, >, v or <, but found "A"`
