@@ -65,7 +65,7 @@ and the anchor's top is the picture's top, unless an `arrow` line says otherwise
 | `unplug A.right` | Removes a cable. |
 | `replug A.right A.top` | Exchanges the plugs in two connectors of one panel, which keeps its power. One may be empty. |
 | `loss 30` | Loses that percentage of messages from now on. |
-| `wait 5` | Lets ticks pass, so that the next change can come in the middle of a survey. |
+| `wait 5` | Lets ticks pass, so that the next change can come in the middle of a survey. More than 1,000,000 on one line is bad input. |
 | `show` | Waits for the wall to settle, and draws it. The end of the file does so too. |
 
 ## Which way is up

@@ -147,7 +147,7 @@ fn percent(word: Str) -> Percent {
   fail Expected { wanted: "a percentage from 0 to 100", found: word }
 }
 
-fn ticks(word: Str) -> Size {
-  if word.to_int() is some(number) and Size.of(number) is some(valid) { return valid }
-  fail Expected { wanted: "a number of ticks", found: word }
+fn ticks(word: Str) -> Ticks {
+  if word.to_int() is some(number) and Ticks.of(number) is some(valid) { return valid }
+  fail Expected { wanted: "a number of ticks from 0 to {max_wait.with_commas()}", found: word }
 }

@@ -78,6 +78,6 @@ test mistake {
   "reboot A^"            => `1: expected a name of letters, digits and underscores, but found "A^"`
   "unplug A.up"          => `1: expected a name and then .top, .right, .bottom or .left, but found "A.up"`
   "loss 101"             => `1: expected a percentage from 0 to 100, but found "101"`
-  "wait -1"              => `1: expected a number of ticks, but found "-1"`
+  "wait -1"              => `1: expected a number of ticks from 0 to 1,000,000, but found "-1"`
   "hang A^ 0 2147483648" => `1: expected a column or a row that fits in 32 bits, but found "2147483648"`
 }
