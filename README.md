@@ -104,10 +104,10 @@ Repair 2 of 2:
 ```
 
 **Compare a repair's whole layout with the wall, every name and every arrow. Don't follow a repair that
-doesn't match, even if it's the only one.** The cables can't tell which repair is right. A panel with
-three or four plugs out of place, for one, is repaired as if it were turned, which is wrong.
-A layout may be sideways or upside down as a whole, arrows and all, and still match. A true `arrow` line
-spares you turning it.
+doesn't match, even if it's the only one.** The cables can't tell which repair is right. For example, a
+panel with three or four plugs out of place is repaired as if it were turned. A layout has only the
+connected panels, and still matches if the whole of it is sideways or upside down, arrows and all. A true
+`arrow` line for one of them spares you turning it.
 
 Each repair ends with its layout, exactly as the repaired wall's report would print it, but behind `#`,
 so that all the indented lines can be pasted. Each other line's comment gives its panel in that layout,
@@ -214,8 +214,8 @@ walls are compared with a model that keeps its own poses, cables and anchor (src
   panels. Undoing a single replug that made a fault is among them, and on a 16 by 9 wall that's chained
   back and forth, it's always among the 20 that are listed (test/repair.sh).
 - A listed repair's lines are accepted, leave no fault or missing cable, cut nothing off and have true
-  comments. The wall is then drawn with exactly that repair's layout, and is correctly cabled exactly
-  when that layout, turned some way, is how it hangs.
+  comments. The wall is then drawn with exactly that repair's layout. The connected panels are correctly
+  cabled exactly when that layout, turned some way, is how they hang.
 - The advice depends only on the cables, and changes nothing else that's printed.
 - Every printed place and arrow turns to suit the `arrow` line, and the pattern stays upright. Adding such
   lines to a file changes no tick, message, survey, fault, plug to move or exit code.
