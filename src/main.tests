@@ -1,5 +1,5 @@
 // These tests run the real main on a simulated machine.
-import server/scenarios { CommandResult, run_command, write_file }
+import server/scenarios { CommandResult, run_command }
 
 const stage: Str = embed "../examples/stage.wall"
 const repairs: Str = embed "../examples/repairs.wall"
@@ -9,55 +9,98 @@ const repairs_output: Str = embed "../test/expected/repairs.txt"
 const crossed_output: Str = embed "../test/expected/crossed.txt"
 const chain_output: Str = embed "../test/expected/chain.txt"
 
-fn with_tool(scene: fn()) {
-  scenarios.run(main, autostart: false, files: [("stage", stage)], scene)
+// Runs `scene` on a new machine, which has `file` saved as walls/test.wall.
+fn with_tool(file: [u8], scene: fn()) {
+  scenarios.run(main, autostart: false, files: [("walls/test.wall", file)], scene)
 }
 
-fn expect_report(input: Str, exit_code: Int, part: Str) {
-  outcome = run_command("--ticks 500", input: input)
+// Gives the tool a wall file on its standard input.
+pub fn run_tool(input: Str, options: Str = "") -> CommandResult {
+  var outcome = CommandResult {}
+  with_tool([], () => { outcome = run_command(options, input: input) })
+  outcome
+}
+
+// Gives the tool a wall file by name.
+pub fn run_on_file(file: [u8], options: Str = "") -> CommandResult {
+  var outcome = CommandResult {}
+  with_tool(file, () => { outcome = run_command("walls/test.wall {options}") })
+  outcome
+}
+
+// Checks that two runs give the same output. They share a machine, since each new one's clock
+// starts at the same time, which would hide any use of it.
+pub fn expect_to_repeat(file: Str, options: Str) {
+  arguments = "walls/test.wall {options}"
+  with_tool(file, () => {
+    first = run_command(arguments)
+    expect run_command(arguments) == first
+  })
+}
+
+// Checks all that's printed. `output` lacks the last line feed, as a multi-line string does.
+pub fn expect_output(input: Str, exit_code: u8, output: Str, options: Str = "") {
+  expect run_tool(input, options) == CommandResult { exit_code, stdout: "{output}\n" }
+}
+
+// Checks one part of what's printed, for a wall that's small enough to settle soon.
+pub fn expect_report(input: Str, exit_code: u8, part: Str, options: Str = "") {
+  outcome = run_tool(input, "--ticks 500 {options}")
   expect outcome.exit_code == exit_code and outcome.stderr == ""
   expect outcome.stdout.contains(part)
 }
 
+// Checks the advice in all of a file's reports, and that nothing else depends on asking for it.
+pub fn expect_advice(input: Str, exit_code: u8, advice: Str, options: Str = "") {
+  outcome = run_tool(input, "--repair {options}")
+  expect outcome.exit_code == exit_code and outcome.stderr == ""
+
+  paragraphs = outcome.stdout.trim_suffix("\n").split_text("\n\n")
+  expect paragraphs.filter(each => is_advice(each)).join("\n\n") == advice
+  stdout = paragraphs.filter(each => not is_advice(each)).join("\n\n") + "\n"
+  expect run_tool(input, options) == CommandResult { ..outcome, stdout }
+}
+
+fn is_advice(paragraph: Str) -> Bool {
+  ["Repair 1 of ", "No repair of ", "The connected "].any(start => paragraph.starts_with(start))
+}
+
+// Checks that the input is refused with just this message, and that nothing is drawn.
+pub fn expect_refusal(input: Str, message: Str, options: Str = "") {
+  expect run_tool(input, options) == CommandResult { exit_code: 2, stderr: "tiles: {message}\n" }
+}
+
 test "the examples" with scenarios {
-  with_tool(() => {
-    expect run_command("stage") == CommandResult { stdout: stage_output }
-    expect run_command("", input: repairs) == CommandResult { stdout: repairs_output }
-    expect run_command("", input: crossed) == CommandResult { exit_code: 1, stdout: crossed_output }
-  })
+  expect run_on_file(stage) == CommandResult { stdout: stage_output }
+  expect run_tool(repairs) == CommandResult { stdout: repairs_output }
+  expect run_tool(crossed) == CommandResult { exit_code: 1, stdout: crossed_output }
 }
 
 test "the anchor's top is the picture's top" with scenarios {
-  with_tool(() => expect_report("row A^ B>\nanchor B", 0, "   0\n0  B^\n1  A<\n"))
+  expect_report("row A^ B>\nanchor B", 0, "   0\n0  B^\n1  A<\n")
 }
 
 test "panels that are cut off are listed, but not those that were removed" with scenarios {
-  with_tool(() => {
-    expect_report("row A^ B^ C^ D^\nremove B", 1, "\nNot connected to the anchor: C D\n")
-    expect_report("row A^ B^\nremove A", 1, "The wall has no anchor.\n")
-    expect_report("row A^ B^\nremove A\nhang A^ 0 0", 1, "The wall has no anchor.\n")
-    expect_report("", 1, "The wall has no anchor.\n")
-  })
+  expect_report("row A^ B^ C^ D^\nremove B", 1, "\nNot connected to the anchor: C D\n")
+  expect_report("row A^ B^\nremove A", 1, "The wall has no anchor.\n")
+  expect_report("row A^ B^\nremove A\nhang A^ 0 0", 1, "The wall has no anchor.\n")
+  expect_report("", 1, "The wall has no anchor.\n")
 }
 
 test "an overlap alone is a fault, and so is a contradiction alone" with scenarios {
-  with_tool(() => {
-    curled = "row A^ B^ . E^\nrow C^ D^\ncable C.top E.bottom"
-    expect_report(curled, 1, "+\n\nOverlap at (0,0): A E\n")
-    expect_report(curled, 1, "\n0  A^+E^  B^\n")
-    expect_report("row A^\ncable A.left A.right", 1, "+\n\nContradiction: A.right-A.left ")
-  })
+  curled = "row A^ B^ . E^\nrow C^ D^\ncable C.top E.bottom"
+  expect_report(curled, 1, "+\n\nOverlap at (0,0): A E\n")
+  expect_report(curled, 1, "\n0  A^+E^  B^\n")
+  expect_report("row A^\ncable A.left A.right", 1, "+\n\nContradiction: A.right-A.left ")
 }
 
 test "a missing cable is no fault if there's a way around it" with scenarios {
-  with_tool(
-    () => expect_report("row A^ B^\nrow C^ D^\nunplug A.right", 0, "0  A^  B^\n1  C^  D^\n")
-  )
+  expect_report("row A^ B^\nrow C^ D^\nunplug A.right", 0, "0  A^  B^\n1  C^  D^\n")
 }
 
 test "a fault that's mended is forgotten" with scenarios {
   input = "row A^ B^\nrow C^ D^\ncable B.bottom D.right\nshow\ncable B.bottom D.top"
-  with_tool(() => expect_report(input, 0, "Contradiction: "))
+  expect_report(input, 0, "Contradiction: ")
 }
 
 test "a replug in mid-survey acts as the cable lines that give the same cabling" with scenarios {
@@ -70,51 +113,41 @@ test "a replug in mid-survey acts as the cable lines that give the same cabling"
     ("replug D.right D.bottom", "cable D.bottom D.right"),
   ]
   options = "--loss 30 --delay 3"
-  with_tool(
-    () => for (replug, cables) in alike {
-      outcome = run_command(options, input: start + replug)
-      expect outcome.exit_code == 1 and outcome == run_command(options, input: start + cables)
-    }
-  )
+  for (replug, cables) in alike {
+    outcome = run_tool(start + replug, options)
+    expect outcome.exit_code == 1 and outcome == run_tool(start + cables, options)
+  }
 }
 
 test "a last show isn't printed twice" with scenarios {
-  with_tool(() => {
-    expect run_command("", input: "{stage}show\n").stdout == stage_output
-  })
+  expect run_tool("{stage}show\n").stdout == stage_output
 }
 
 test "a wall that doesn't settle isn't drawn" with scenarios {
   stdout = "The wall hasn't settled by tick 50. Lower the loss or raise --ticks.\n"
-  with_tool(() => {
-    expect run_command("stage --loss 100 --ticks 50") == CommandResult { exit_code: 3, stdout }
-  })
+  expect run_on_file(stage, "--loss 100 --ticks 50") == CommandResult { exit_code: 3, stdout }
 }
 
 test "a wall that didn't settle does so once a later line lowers the loss" with scenarios {
-  with_tool(
-    () => expect_report("loss 100\nrow A^ B^\nshow\nloss 0", 0, "hasn't settled by tick 500.")
-  )
+  expect_report("loss 100\nrow A^ B^\nshow\nloss 0", 0, "hasn't settled by tick 500.")
 }
 
 test "the slowest cables give the same picture" with scenarios {
-  with_tool(() => {
-    outcome = run_command("stage --delay 1000")
-    expect outcome.stdout.cut_text("\n\n").1 == stage_output.cut_text("\n\n").1
-    expect run_command("stage --delay 1001").exit_code == 2
-  })
+  outcome = run_on_file(stage, "--delay 1000")
+  expect outcome.stdout.cut_text("\n\n").1 == stage_output.cut_text("\n\n").1
+  expect run_on_file(stage, "--delay 1001").exit_code == 2
 }
 
 test "the same file and options give the same output, and each option counts" with scenarios {
-  with_tool(() => {
-    options = "stage --loss 50 --delay 9 --seed 7 --pixels 2"
-    outcome = run_command(options)
-    expect outcome.exit_code == 0 and run_command(options) == outcome
-    for number in ["50", "9", "7", "2"] {
-      other = run_command(options.replace(number, "3"))
-      expect other.exit_code == 0 and other.stdout != outcome.stdout
-    }
-  })
+  options = "--loss 50 --delay 9 --seed 7 --pixels 2"
+  expect_to_repeat(stage, options)
+
+  outcome = run_on_file(stage, options)
+  expect outcome.exit_code == 0
+  for number in ["50", "9", "7", "2"] {
+    other = run_on_file(stage, options.replace(number, "3"))
+    expect other.exit_code == 0 and other.stdout != outcome.stdout
+  }
 }
 
 test "a mistake after a show is explained, and nothing is drawn" with scenarios {
@@ -133,48 +166,23 @@ test "a mistake after a show is explained, and nothing is drawn" with scenarios 
     ("arrow C^", "C isn't on the wall"),
     ("dim A", "expected one of {keywords}, but found \"dim\""),
   ]
-  with_tool(
-    () => for (line, reason) in mistakes {
-      expect run_command("", input: "row A^ B^\nshow\n{line}")
-        == CommandResult { exit_code: 2, stderr: "tiles: line 3: {reason}\n" }
-    }
-  )
+  for (line, reason) in mistakes {
+    expect_refusal("row A^ B^\nshow\n{line}", "line 3: {reason}")
+  }
 }
 
 test "bad input is refused before anything is drawn" with scenarios {
-  with_tool(() => {
-    expect run_command("", input: "row A^\nshow\nreboot B")
-      == CommandResult { exit_code: 2, stderr: "tiles: line 3: B isn't on the wall\n" }
-    expect run_command("x")
-      == CommandResult { exit_code: 2, stderr: "tiles: \"x\": no such file or folder\n" }
-    write_file("latin", [0xe9])
-    expect run_command("latin")
-      == CommandResult { exit_code: 2, stderr: "tiles: the wall file isn't UTF-8\n" }
-    expect run_command("stage --delay 0").exit_code == 2
-  })
+  expect_refusal("row A^\nshow\nreboot B", "line 3: B isn't on the wall")
+  expect_refusal("", "\"x\": no such file or folder", "x")
+  expect run_on_file([0xe9])
+    == CommandResult { exit_code: 2, stderr: "tiles: the wall file isn't UTF-8\n" }
+  expect run_on_file(stage, "--delay 0").exit_code == 2
 }
 
 test "a comment doesn't hide the lines after it, if they end with a carriage return"
     with scenarios {
   input = "row A^ B^  # the top\rrow C^ D^\rcable A.left B.right\r"
-  with_tool(() => expect_report(input, 1, "\nContradiction: "))
-}
-
-fn is_advice(paragraph: Str) -> Bool {
-  ["Repair 1 of ", "No repair of ", "The connected "].any(start => paragraph.starts_with(start))
-}
-
-// Checks the advice in all of a file's reports, and that nothing else depends on asking for it.
-fn expect_advice(input: Str, exit_code: Int, advice: Str, options: Str = "") {
-  with_tool(() => {
-    outcome = run_command("--repair {options}", input: input)
-    expect outcome.exit_code == exit_code and outcome.stderr == ""
-
-    paragraphs = outcome.stdout.trim_suffix("\n").split_text("\n\n")
-    expect paragraphs.filter(each => is_advice(each)).join("\n\n") == advice
-    stdout = paragraphs.filter(each => not is_advice(each)).join("\n\n") + "\n"
-    expect run_command(options, input: input) == CommandResult { ..outcome, stdout }
-  })
+  expect_report(input, 1, "\nContradiction: ")
 }
 
 test "two crossed plugs have one repair" with scenarios {
@@ -488,31 +496,18 @@ test "five steps are too many, and four aren't" with scenarios {
 }
 
 test "a wall that doesn't settle gets no advice, and nor does bad input" with scenarios {
-  with_tool(() => {
-    options = "stage --loss 100 --ticks 50"
-    expect run_command("{options} --repair") == run_command(options)
+  options = "--loss 100 --ticks 50"
+  expect run_on_file(stage, "{options} --repair") == run_on_file(stage, options)
 
-    input = "row A^ B^\nrow C^ D^\nshow\nreplug A.right B.bottom\n"
-    stderr = "tiles: line 4: a replug needs two different connectors of one panel\n"
-    expect run_command("--repair", input: input) == CommandResult { exit_code: 2, stderr }
-  })
+  input = "row A^ B^\nrow C^ D^\nshow\nreplug A.right B.bottom\n"
+  expect_refusal(input, "line 4: a replug needs two different connectors of one panel", "--repair")
 }
 
 test "an arrow line needs an arrow, and a panel that's still on the wall" with scenarios {
-  with_tool(() => {
-    expect run_command("", input: "row A> B^\nshow\nremove B\narrow B^\n")
-      == CommandResult { exit_code: 2, stderr: "tiles: line 4: B isn't on the wall\n" }
+  expect_refusal("row A> B^\nshow\nremove B\narrow B^\n", "line 4: B isn't on the wall")
 
-    wanted = "a name of letters, digits and underscores, and then ^, >, v or <"
-    stderr = "tiles: line 2: expected {wanted}, but found \"A\"\n"
-    expect run_command("", input: "row A> B^\narrow A\n") == CommandResult { exit_code: 2, stderr }
-  })
-}
-
-fn expect_output(options: Str, input: Str, exit_code: u8, output: Str) {
-  with_tool(() => {
-    expect run_command(options, input: input) == CommandResult { exit_code, stdout: "{output}\n" }
-  })
+  wanted = "a name of letters, digits and underscores, and then ^, >, v or <"
+  expect_refusal("row A> B^\narrow A\n", "line 2: expected {wanted}, but found \"A\"")
 }
 
 test "an arrow rights a wall whose anchor hangs sideways" with scenarios {
@@ -541,7 +536,7 @@ test "an arrow rights a wall whose anchor hangs sideways" with scenarios {
 
     No contradictions or overlaps.
     """
-  expect_output("--pixels 3", input, 0, output)
+  expect_output(input, 0, output, "--pixels 3")
 }
 
 test "only the latest arrow counts, and it's taken on trust" with scenarios {
@@ -609,7 +604,7 @@ test "only the latest arrow counts, and it's taken on trust" with scenarios {
 
     No contradictions or overlaps.
     """
-  expect_output("--pixels 2", input, 0, output)
+  expect_output(input, 0, output, "--pixels 2")
 }
 
 test "an arrow lasts through a swap, a reboot and a new anchor" with scenarios {
@@ -638,7 +633,7 @@ test "an arrow lasts through a swap, a reboot and a new anchor" with scenarios {
 
     No contradictions or overlaps.
     """
-  expect_output("--pixels 1 --loss 30 --delay 4 --seed 7", input, 0, output)
+  expect_output(input, 0, output, "--pixels 1 --loss 30 --delay 4 --seed 7")
 }
 
 test "an arrow is forgotten once its panel is turned or removed" with scenarios {
@@ -702,7 +697,7 @@ test "an arrow is forgotten once its panel is turned or removed" with scenarios 
 
     No contradictions or overlaps.
     """
-  expect_output("--pixels 1", input, 0, output)
+  expect_output(input, 0, output, "--pixels 1")
 }
 
 test "an arrow waits while its panel is cut off" with scenarios {
@@ -741,7 +736,7 @@ test "an arrow waits while its panel is cut off" with scenarios {
 
     No contradictions or overlaps.
     """
-  expect_output("--pixels 1", input, 0, output)
+  expect_output(input, 0, output, "--pixels 1")
 }
 
 test "faults and repairs turn with the picture" with scenarios {
@@ -785,7 +780,7 @@ test "faults and repairs turn with the picture" with scenarios {
       # 1  E<  F^  G^  H>
       # 2  I^  J^  K<  Lv
     """
-  expect_output("--repair --pixels 1", input, 1, output)
+  expect_output(input, 1, output, "--repair --pixels 1")
 }
 
 test "each repair's comments are turned as that repaired wall would be" with scenarios {
@@ -819,16 +814,13 @@ test "each repair's comments are turned as that repaired wall would be" with sce
 test "an arrow after the last show gives an unsettled wall no more time" with scenarios {
   unsettled = "The wall hasn't settled by tick 4. Lower the loss or raise --ticks.\n"
   input = "row A> B^ C^\nshow\n"
-  with_tool(() => {
-    expect run_command("--ticks 4", input: input)
-      == CommandResult { exit_code: 3, stdout: unsettled }
-    expect run_command("--ticks 4", input: "{input}arrow A>\narrow B^")
-      == CommandResult { exit_code: 3, stdout: "{unsettled}\n{unsettled}" }
+  expect run_tool(input, "--ticks 4") == CommandResult { exit_code: 3, stdout: unsettled }
+  expect run_tool("{input}arrow A>\narrow B^", "--ticks 4")
+    == CommandResult { exit_code: 3, stdout: "{unsettled}\n{unsettled}" }
 
-    // A second show does wait again.
-    expect run_command("--ticks 4", input: "{input}arrow A>\nshow").exit_code == 0
-    expect run_command("--ticks 4", input: "{input}show\narrow A>").exit_code == 0
-  })
+  // A second show does wait again.
+  expect run_tool("{input}arrow A>\nshow", "--ticks 4").exit_code == 0
+  expect run_tool("{input}show\narrow A>", "--ticks 4").exit_code == 0
 }
 
 test "layouts tell two repairs apart when the anchor is the miswired panel" with scenarios {
@@ -943,7 +935,7 @@ test "the right repair of a chained wall comes first of 43, as the most compact"
     unplug I.bottom
     replug L.top L.left
     """
-  expect_output("--repair --pixels 1", input, 1, chain_output.trim_suffix("\n"))
+  expect_output(input, 1, chain_output.trim_suffix("\n"), "--repair --pixels 1")
 }
 
 test "a wall that's cabled as seen from behind is drawn mirrored, and needs no repair"
@@ -983,16 +975,15 @@ test "a wall that's cabled as seen from behind is drawn mirrored, and needs no r
 
     The connected panels need no repair.
     """
-  expect_output("--repair --pixels 1", input, 0, output)
+  expect_output(input, 0, output, "--repair --pixels 1")
 }
 
 test "a wait of more than a million ticks is refused before anything is drawn" with scenarios {
   wanted = "a number of ticks from 0 to 1,000,000"
-  stderr = "tiles: line 3: expected {wanted}, but found \"1000001\"\n"
-  with_tool(() => {
-    expect run_command("", input: "row A^ B^\nshow\nwait 1000001\n")
-      == CommandResult { exit_code: 2, stderr }
-  })
+  expect_refusal(
+    "row A^ B^\nshow\nwait 1000001\n",
+    "line 3: expected {wanted}, but found \"1000001\"",
+  )
 }
 
 test "a wait of a million ticks is carried out" with scenarios {
@@ -1013,12 +1004,10 @@ test "a wait of a million ticks is carried out" with scenarios {
 
     No contradictions or overlaps.
     """
-  expect_output("--pixels 1", input, 0, output)
+  expect_output(input, 0, output, "--pixels 1")
 }
 
 test "the limit is for each wait, and not for their sum or for --ticks" with scenarios {
-  with_tool(() => {
-    outcome = run_command("--ticks 9999999999999", input: "row A^\nwait 1000000\nwait 1\n")
-    expect outcome.exit_code == 0 and outcome.stdout.starts_with("Settled by tick 1000001, ")
-  })
+  outcome = run_tool("row A^\nwait 1000000\nwait 1\n", "--ticks 9999999999999")
+  expect outcome.exit_code == 0 and outcome.stdout.starts_with("Settled by tick 1000001, ")
 }
