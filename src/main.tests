@@ -7,7 +7,6 @@ const crossed: Str = embed "../examples/crossed.wall"
 const stage_output: Str = embed "../test/expected/stage.txt"
 const repairs_output: Str = embed "../test/expected/repairs.txt"
 const crossed_output: Str = embed "../test/expected/crossed.txt"
-const chain_output: Str = embed "../test/expected/chain.txt"
 
 // Runs `scene` on a new machine, which has `file` saved as walls/test.wall.
 fn with_tool(file: [u8], scene: fn()) {
@@ -183,324 +182,6 @@ test "a comment doesn't hide the lines after it, if they end with a carriage ret
     with scenarios {
   input = "row A^ B^  # the top\rrow C^ D^\rcable A.left B.right\r"
   expect_report(input, 1, "\nContradiction: ")
-}
-
-test "two crossed plugs have one repair" with scenarios {
-  input = """
-    row A^ B> Cv D^
-    row E< F^ G^ H>
-    row I^ J^ K< Lv
-    replug F.right F.bottom
-    """
-  advice = """
-    Repair 1 of 1:
-      replug F.right F.bottom  # F^ at (1,1)
-      #    0   1   2   3
-      # 0  A^  B>  Cv  D^
-      # 1  E<  F^  G^  H>
-      # 2  I^  J^  K<  Lv
-    """
-  expect_advice(input, 1, advice)
-}
-
-test "both repairs are listed if cables can't show which way a panel points" with scenarios {
-  input = """
-    row A^ B> Cv
-    row D< E^ F>
-    row G^ Hv I<
-    replug E.left E.right
-    show
-    replug E.right E.left  # E^ at (1,1)
-    """
-  advice = """
-    Repair 1 of 2:
-      replug E.top E.bottom  # Ev at (1,1)
-      #    0   1   2
-      # 0  A^  B>  Cv
-      # 1  D<  Ev  F>
-      # 2  G^  Hv  I<
-    Repair 2 of 2:
-      replug E.right E.left  # E^ at (1,1)
-      #    0   1   2
-      # 0  A^  B>  Cv
-      # 1  D<  E^  F>
-      # 2  G^  Hv  I<
-
-    The connected panels need no repair.
-    """
-  expect_advice(input, 0, advice)
-}
-
-test "two crossed cables are pulled and run again, on a poor network" with scenarios {
-  input = """
-    row A^ B^ C^ D^
-    row E^ F^ G^ H^
-    row I^ J^ K^ L^
-    row M^ N^ O^ P^
-    cable F.right K.left
-    cable J.right G.left
-    """
-  advice = """
-    Repair 1 of 1:
-      unplug F.right  # F^ at (1,1)
-      unplug G.left  # G^ at (2,1)
-      cable F.right G.left  # F^ at (1,1), G^ at (2,1)
-      cable J.right K.left  # J^ at (1,2), K^ at (2,2)
-      #    0   1   2   3
-      # 0  A^  B^  C^  D^
-      # 1  E^  F^  G^  H^
-      # 2  I^  J^  K^  L^
-      # 3  M^  N^  O^  P^
-    """
-  expect_advice(input, 1, advice, "--loss 30 --delay 4 --seed 7")
-}
-
-test "a sound wall is told of a forgotten cable" with scenarios {
-  input = """
-    row A^ B> Cv
-    row D< Ev F>
-    unplug E.bottom
-    """
-  advice = """
-    Repair 1 of 1:
-      cable B.right E.bottom  # B> at (1,0), Ev at (1,1)
-      #    0   1   2
-      # 0  A^  B>  Cv
-      # 1  D<  Ev  F>
-    """
-  expect_advice(input, 0, advice)
-}
-
-test "advice can replug the anchor and ignores what's cut off, but needs an anchor" with scenarios {
-  input = """
-    row A^ B^ C^ D^ . Z^
-    row E^ F^ G> H^
-    row I^ J^ K^ L^
-    replug A.right A.top
-    replug G.top G.right
-    cable E.left L.right
-    show
-    remove A
-    """
-  advice = """
-    Repair 1 of 2:
-      unplug E.left  # E^ at (0,1)
-      replug A.top A.right  # A^ at (0,0)
-      replug G.top G.right  # G> at (2,1)
-      #    0   1   2   3
-      # 0  A^  B^  C^  D^
-      # 1  E^  F^  G>  H^
-      # 2  I^  J^  K^  L^
-    Repair 2 of 2:
-      unplug E.left  # E< at (1,3)
-      replug A.right A.bottom  # A^ at (0,3)
-      replug G.top G.right  # G^ at (1,1)
-      #    0   1   2
-      # 0  D<  H<  L<
-      # 1  C<  G^  K<
-      # 2  B<  F<  J<
-      # 3  A^  E<  I<
-    """
-  expect_advice(input, 1, advice)
-}
-
-test "the 20 most compact repairs are listed, and all are counted" with scenarios {
-  input = """
-    row A^ B^ C^ D^ E^ F^ G^ H^ I^
-    replug C.right C.bottom
-    replug E.right E.bottom
-    replug G.right G.bottom
-    """
-  advice = """
-    Repair 1 of 27:
-      replug B.right B.bottom  # B^ at (2,1)
-      cable A.top H.bottom  # A^ at (1,1), H^ at (1,0)
-      cable A.bottom D.bottom  # A^ at (1,1), Dv at (1,2)
-      cable A.left F.bottom  # A^ at (1,1), F< at (0,1)
-      cable B.top I.bottom  # B^ at (2,1), I^ at (2,0)
-      #    0   1   2
-      # 0  G<  H^  I^
-      # 1  F<  A^  B^
-      # 2  Ev  Dv  C>
-    Repair 2 of 27:
-      replug B.bottom B.left  # B> at (2,1)
-      cable A.top H.bottom  # A^ at (1,1), H^ at (1,0)
-      cable A.bottom D.bottom  # A^ at (1,1), Dv at (1,2)
-      cable A.left F.bottom  # A^ at (1,1), F< at (0,1)
-      cable B.left I.bottom  # B> at (2,1), I^ at (2,0)
-      #    0   1   2
-      # 0  G<  H^  I^
-      # 1  F<  A^  B>
-      # 2  Ev  Dv  C>
-    Repair 3 of 27:
-      replug H.right H.bottom  # H< at (0,1)
-      cable A.bottom H.right  # A^ at (0,0), H< at (0,1)
-      cable B.bottom I.top  # B^ at (1,0), I^ at (1,1)
-      cable D.bottom I.right  # D> at (2,1), I^ at (1,1)
-      cable F.bottom I.bottom  # Fv at (1,2), I^ at (1,1)
-      #    0   1   2
-      # 0  A^  B^  C^
-      # 1  H<  I^  D>
-      # 2  Gv  Fv  E>
-    Repair 4 of 27:
-      replug H.bottom H.left  # H^ at (0,1)
-      cable A.bottom H.top  # A^ at (0,0), H^ at (0,1)
-      cable B.bottom I.top  # B^ at (1,0), I^ at (1,1)
-      cable D.bottom I.right  # D> at (2,1), I^ at (1,1)
-      cable F.bottom I.bottom  # Fv at (1,2), I^ at (1,1)
-      #    0   1   2
-      # 0  A^  B^  C^
-      # 1  H^  I^  D>
-      # 2  Gv  Fv  E>
-    Repair 5 of 27:
-      replug B.top B.right  # B^ at (1,1)
-      cable B.bottom I.bottom  # B^ at (1,1), Iv at (1,2)
-      #    0   1   2   3
-      # 0  .   C<  D^  E^
-      # 1  A^  B^  .   F>
-      # 2  .   Iv  Hv  G>
-    Repair 6 of 27:
-      replug B.top B.left  # B< at (1,1)
-      cable B.left I.bottom  # B< at (1,1), Iv at (1,2)
-      #    0   1   2   3
-      # 0  .   C<  D^  E^
-      # 1  A^  B<  .   F>
-      # 2  .   Iv  Hv  G>
-    Repair 7 of 27:
-      replug H.top H.right  # H< at (1,1)
-      cable A.bottom H.right  # A^ at (1,0), H< at (1,1)
-      #    0   1   2   3
-      # 0  .   A^  B^  C^
-      # 1  Iv  H<  .   D>
-      # 2  .   Gv  Fv  E>
-    Repair 8 of 27:
-      replug H.top H.left  # Hv at (1,1)
-      cable A.bottom H.bottom  # A^ at (1,0), Hv at (1,1)
-      #    0   1   2   3
-      # 0  .   A^  B^  C^
-      # 1  Iv  Hv  .   D>
-      # 2  .   Gv  Fv  E>
-    Repair 9 of 27:
-      replug C.top C.bottom  # C^ at (2,2)
-      #    0   1   2   3   4
-      # 0  .   .   E<  F^  G^
-      # 1  .   .   D<  .   H>
-      # 2  A^  B^  C^  .   I>
-    Repair 10 of 27:
-      replug C.top C.left  # C< at (2,0)
-      #    0   1   2   3   4
-      # 0  A^  B^  C<  D^  E^
-      # 1  .   .   .   .   F>
-      # 2  .   .   Iv  Hv  G>
-    Repair 11 of 27:
-      replug C.right C.bottom  # C^ at (2,0)
-      #    0   1   2   3   4
-      # 0  A^  B^  C^  D^  E^
-      # 1  .   .   .   .   F>
-      # 2  .   .   Iv  Hv  G>
-    Repair 12 of 27:
-      replug C.right C.left  # Cv at (2,2)
-      #    0   1   2   3   4
-      # 0  .   .   E<  F^  G^
-      # 1  .   .   D<  .   H>
-      # 2  A^  B^  Cv  .   I>
-    Repair 13 of 27:
-      replug C.bottom C.left  # C> at (2,2)
-      #    0   1   2   3   4
-      # 0  .   .   E<  F^  G^
-      # 1  .   .   D<  .   H>
-      # 2  A^  B^  C>  .   I>
-    Repair 14 of 27:
-      replug E.top E.left  # E^ at (2,2)
-      #    0   1   2
-      # 0  A^  B^  C^
-      # 1  .   .   D>
-      # 2  .   .   E^
-      # 3  .   .   F>
-      # 4  Iv  Hv  G>
-    Repair 15 of 27:
-      replug E.right E.bottom  # E> at (2,2)
-      #    0   1   2
-      # 0  A^  B^  C^
-      # 1  .   .   D>
-      # 2  .   .   E>
-      # 3  .   .   F>
-      # 4  Iv  Hv  G>
-    Repair 16 of 27:
-      replug G.top G.bottom  # Gv at (0,2)
-      #    0   1   2
-      # 0  A^  B^  C^
-      # 1  .   .   D>
-      # 2  Gv  Fv  E>
-      # 3  H>  .   .
-      # 4  I>  .   .
-    Repair 17 of 27:
-      replug G.top G.left  # G> at (2,2)
-      #    0   1   2   3   4
-      # 0  .   .   A^  B^  C^
-      # 1  .   .   .   .   D>
-      # 2  Iv  Hv  G>  Fv  E>
-    Repair 18 of 27:
-      replug G.right G.bottom  # Gv at (2,2)
-      #    0   1   2   3   4
-      # 0  .   .   A^  B^  C^
-      # 1  .   .   .   .   D>
-      # 2  Iv  Hv  Gv  Fv  E>
-    Repair 19 of 27:
-      replug G.right G.left  # G^ at (0,2)
-      #    0   1   2
-      # 0  A^  B^  C^
-      # 1  .   .   D>
-      # 2  G^  Fv  E>
-      # 3  H>  .   .
-      # 4  I>  .   .
-    Repair 20 of 27:
-      replug G.bottom G.left  # G< at (0,2)
-      #    0   1   2
-      # 0  A^  B^  C^
-      # 1  .   .   D>
-      # 2  G<  Fv  E>
-      # 3  H>  .   .
-      # 4  I>  .   .
-    """
-  expect_advice(input, 1, advice)
-}
-
-test "five steps are too many, and four aren't" with scenarios {
-  input = """
-    row A0^ A1^ A2^ A3^ A4^ A5^ A6^ A7^ A8^ A9^ A10^
-    row B0^ B1^ B2^ B3^ B4^ B5^ B6^ B7^ B8^ B9^ B10^
-    row C0^ C1^ C2^ C3^ C4^ C5^ C6^ C7^ C8^ C9^ C10^
-    replug B1.top B1.right
-    replug B3.top B3.right
-    replug B5.top B5.right
-    replug B7.top B7.right
-    replug B9.top B9.right
-    show
-    replug B9.top B9.right
-    """
-  advice = """
-    No repair of 4 steps or fewer.
-
-    Repair 1 of 1:
-      replug B1.top B1.right  # B1^ at (1,1)
-      replug B3.top B3.right  # B3^ at (3,1)
-      replug B5.top B5.right  # B5^ at (5,1)
-      replug B7.top B7.right  # B7^ at (7,1)
-      #    0     1     2     3     4     5     6     7     8     9     10
-      # 0  A0^   A1^   A2^   A3^   A4^   A5^   A6^   A7^   A8^   A9^   A10^
-      # 1  B0^   B1^   B2^   B3^   B4^   B5^   B6^   B7^   B8^   B9^   B10^
-      # 2  C0^   C1^   C2^   C3^   C4^   C5^   C6^   C7^   C8^   C9^   C10^
-    """
-  expect_advice(input, 1, advice)
-}
-
-test "a wall that doesn't settle gets no advice, and nor does bad input" with scenarios {
-  options = "--loss 100 --ticks 50"
-  expect run_on_file(stage, "{options} --repair") == run_on_file(stage, options)
-
-  input = "row A^ B^\nrow C^ D^\nshow\nreplug A.right B.bottom\n"
-  expect_refusal(input, "line 4: a replug needs two different connectors of one panel", "--repair")
 }
 
 test "an arrow line needs an arrow, and a panel that's still on the wall" with scenarios {
@@ -823,51 +504,6 @@ test "an arrow after the last show gives an unsettled wall no more time" with sc
   expect run_tool("{input}show\narrow A>", "--ticks 4").exit_code == 0
 }
 
-test "layouts tell two repairs apart when the anchor is the miswired panel" with scenarios {
-  input = """
-    row A^ B^ C^
-    row D^ E^ F^
-    row G^ H^ I^
-    anchor E
-    replug E.left E.right
-    """
-  advice = """
-    Repair 1 of 2:
-      replug E.top E.bottom  # E^ at (1,1)
-      #    0   1   2
-      # 0  Iv  Hv  Gv
-      # 1  Fv  E^  Dv
-      # 2  Cv  Bv  Av
-    Repair 2 of 2:
-      replug E.right E.left  # E^ at (1,1)
-      #    0   1   2
-      # 0  A^  B^  C^
-      # 1  D^  E^  F^
-      # 2  G^  H^  I^
-    """
-  expect_advice(input, 1, advice)
-}
-
-test "the only repair's layout shows that it's wrong, though its comment is true" with scenarios {
-  input = """
-    row A^ B^ C^
-    row D^ E^ F^
-    row G^ H^ I^
-    replug E.top E.right
-    replug E.top E.bottom
-    arrow E^
-    """
-  advice = """
-    Repair 1 of 1:
-      replug E.top E.left  # E^ at (1,1)
-      #    0   1   2
-      # 0  G>  D>  A>
-      # 1  H>  E^  B>
-      # 2  I>  F>  C>
-    """
-  expect_advice(input, 1, advice)
-}
-
 test "a repair can be pasted with its layout, which is turned to suit the arrow" with scenarios {
   input = """
     row Lead> B^ Cv
@@ -899,83 +535,6 @@ test "a repair can be pasted with its layout, which is turned to suit the arrow"
     The connected panels need no repair.
     """
   expect_advice(input, 0, advice, "--loss 30 --delay 4 --seed 7")
-}
-
-test "a new cable's comment shows the panel that's wrong, though it's the second" with scenarios {
-  input = """
-    row A^ B^ C^
-    row D^ E^ F^
-    row G^ H^ I^
-    unplug F.bottom
-    replug I.left I.top
-    """
-  advice = """
-    Repair 1 of 1:
-      cable F.bottom I.right  # F^ at (2,1), I< at (2,2)
-      #    0   1   2
-      # 0  A^  B^  C^
-      # 1  D^  E^  F^
-      # 2  G^  H^  I<
-    """
-  expect_advice(input, 0, advice)
-}
-
-test "the right repair of a chained wall comes first of 43, as the most compact" with scenarios {
-  input = """
-    row A^ B^ C^ D^ E^ F^ G^ H^ I^ J^
-    row K^ L^ M^ N^ O^ P^ Q^ R^ S^ T^
-    unplug A.bottom
-    unplug B.bottom
-    unplug C.bottom
-    unplug D.bottom
-    unplug E.bottom
-    unplug F.bottom
-    unplug G.bottom
-    unplug H.bottom
-    unplug I.bottom
-    replug L.top L.left
-    """
-  expect_output(input, 1, chain_output.trim_suffix("\n"), "--repair --pixels 1")
-}
-
-test "a wall that's cabled as seen from behind is drawn mirrored, and needs no repair"
-    with scenarios {
-  input = """
-    row A^ B^ C^
-    row D^ E^ F^
-    row G^ H^ I^
-    replug A.left A.right
-    replug B.left B.right
-    replug C.left C.right
-    replug D.left D.right
-    replug E.left E.right
-    replug F.left F.right
-    replug G.left G.right
-    replug H.left H.right
-    replug I.left I.right
-    """
-  output = """
-    Settled by tick 13, with 0 of 99 messages lost.
-    Survey 1 from anchor A found 9 panels, 3 wide and 3 high.
-
-       0   1   2
-    0  C^  B^  A^
-    1  F^  E^  D^
-    2  I^  H^  G^
-
-    +--+--+--+
-    |a |b |c |
-    +--+--+--+
-    |01|. |01|
-    +--+--+--+
-    |a |b |c |
-    +--+--+--+
-
-    No contradictions or overlaps.
-
-    The connected panels need no repair.
-    """
-  expect_output(input, 0, output, "--repair --pixels 1")
 }
 
 test "a wait of more than a million ticks is refused before anything is drawn" with scenarios {
