@@ -1,4 +1,4 @@
-// The advice that --repair gives.
+// The advice that --repair gives. arrow.tests has how an `arrow` line turns it.
 import server/scenarios
 import /src/main { expect_advice, expect_output, expect_refusal, run_on_file }
 
