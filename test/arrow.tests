@@ -105,6 +105,94 @@ test "each repair's comments are turned as that repaired wall would be" with sce
   expect_advice(input, 1, advice)
 }
 
+test "faults and repairs turn for a connected panel's arrow, but not for one that's cut off"
+    with scenarios {
+  input = """
+    row A> B^ Cv . Z<
+    row D^ E< .
+    replug E.top E.right
+    arrow Z<
+    show
+    arrow Cv
+    """
+  output = """
+    Settled by tick 7, with 0 of 31 messages lost.
+    Survey 1 from anchor A found 5 panels, 2 wide and 3 high.
+
+       0   1
+    0  C>  .
+    1  B<  E<
+    2  A^  D<
+
+    +--+--+
+    |a |  |
+    +--+--+
+    |01|01|
+    +--+--+
+    |a |b |
+    +--+--+
+
+    Contradiction: D.right-E.right puts E> at (1,1), but the survey has E< at (1,1).
+      Loop: D E B A
+    Cables to check first: A.top-B.left, A.right-D.top, B.bottom-E.top, D.right-E.right
+    Not connected to the anchor: Z
+
+    Repair 1 of 3:
+      replug E.top E.right  # Ev at (1,1)
+      #    0   1
+      # 0  C>  .
+      # 1  B<  Ev
+      # 2  A^  D<
+    Repair 2 of 3:
+      replug E.top E.bottom  # E> at (1,1)
+      #    0   1
+      # 0  C>  .
+      # 1  B<  E>
+      # 2  A^  D<
+    Repair 3 of 3:
+      replug E.right E.left  # E< at (1,1)
+      #    0   1
+      # 0  C>  .
+      # 1  B<  E<
+      # 2  A^  D<
+
+    Settled by tick 7, with 0 of 31 messages lost.
+    Survey 1 from anchor A found 5 panels, 3 wide and 2 high.
+
+       0   1   2
+    0  A>  B^  Cv
+    1  D^  E^  .
+
+    +--+--+--+
+    |a |b |c |
+    +--+--+--+
+    |a |b |  |
+    +--+--+--+
+
+    Contradiction: D.right-E.right puts Ev at (1,1), but the survey has E^ at (1,1).
+      Loop: D E B A
+    Cables to check first: A.top-B.left, A.right-D.top, B.bottom-E.top, D.right-E.right
+    Not connected to the anchor: Z
+
+    Repair 1 of 3:
+      replug E.top E.right  # E< at (1,1)
+      #    0   1   2
+      # 0  A>  B^  Cv
+      # 1  D^  E<  .
+    Repair 2 of 3:
+      replug E.top E.bottom  # Ev at (1,1)
+      #    0   1   2
+      # 0  A>  B^  Cv
+      # 1  D^  Ev  .
+    Repair 3 of 3:
+      replug E.right E.left  # E^ at (1,1)
+      #    0   1   2
+      # 0  A>  B^  Cv
+      # 1  D^  E^  .
+    """
+  expect_output(input, 1, output, "--repair --pixels 1")
+}
+
 test "a repair can be pasted with its layout, which is turned to suit the arrow" with scenarios {
   input = """
     row Lead> B^ Cv
@@ -352,6 +440,20 @@ test "an arrow after the last show gives an unsettled wall no more time" with sc
   // A second show does wait again.
   expect run_tool("{input}arrow A>\nshow", "--ticks 4").exit_code == 0
   expect run_tool("{input}show\narrow A>", "--ticks 4").exit_code == 0
+}
+
+test "an unsettled wall that's reported again for an arrow still gets no advice" with scenarios {
+  input = """
+    row A> B^ Cv
+    show
+    arrow A>
+    """
+  output = """
+    The wall hasn't settled by tick 4. Lower the loss or raise --ticks.
+
+    The wall hasn't settled by tick 4. Lower the loss or raise --ticks.
+    """
+  expect_output(input, 3, output, "--repair --pixels 1 --ticks 4")
 }
 
 test "an arrow line needs an arrow, and a panel that's still on the wall" with scenarios {

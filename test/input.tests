@@ -4,6 +4,29 @@ import /src/main { expect_refusal, expect_report, run_on_file }
 
 const stage: Str = embed "../examples/stage.wall"
 
+test "a file's lines may end with CR LF, and its columns may be negative" with scenarios {
+  file = "# An arch\r\nrow A^ B>\r\nrow . Cv\r\nhang D< -1 0\r\nhang E> -1 1\r\nshow\r\n"
+  output = """
+    Settled by tick 7, with 0 of 24 messages lost.
+    Survey 1 from anchor A found 5 panels, 3 wide and 2 high.
+
+       0   1   2
+    0  D<  A^  B>
+    1  E>  .   Cv
+
+    +----+----+----+
+    |a b |c d |e f |
+    |01. |//\\\\|. 01|
+    +----+----+----+
+    |02. |    |. 02|
+    |a b |    |e f |
+    +----+----+----+
+
+    No contradictions or overlaps.
+    """
+  expect run_on_file(file, "--pixels 2") == CommandResult { stdout: "{output}\n" }
+}
+
 test "a comment doesn't hide the lines after it, if they end with a carriage return"
     with scenarios {
   input = "row A^ B^  # the top\rrow C^ D^\rcable A.left B.right\r"
@@ -29,6 +52,13 @@ test "a mistake after a show is explained, and nothing is drawn" with scenarios 
   for (line, reason) in mistakes {
     expect_refusal("row A^ B^\nshow\n{line}", "line 3: {reason}")
   }
+}
+
+test "blank lines and comments count toward a mistake's line number" with scenarios {
+  expect_refusal(
+    "row A^ B^\n\n# a spare\nshow\nhang C^ 1 0\n",
+    "line 5: B already hangs in that place",
+  )
 }
 
 test "bad input is refused before anything is drawn" with scenarios {

@@ -61,6 +61,21 @@ done)
 advise 500 1 $curls
 [ "$(cat advice)" = 'Gave up looking for a repair.' ]
 
+# The search also gives up on a small, filled wall that's cabled as if around a pillar.
+awk 'BEGIN {
+  split("A B C D", letter)
+  for (y = 1; y <= 4; y++) {
+    printf "row"
+    for (x = 0; x < 28; x++) printf " %s%d^", letter[y], x
+    print ""
+  }
+  for (y = 1; y <= 4; y++) printf "cable %s0.left %s27.right\n", letter[y], letter[y]
+}' > pillar.wall
+code=0
+timeout 10 "$PROGRAM" pillar.wall --repair --pixels 1 > report || code=$?
+[ "$code" = 1 ]
+cmp report "$(dirname "$0")/expected/pillar.txt"
+
 # A 16 by 9 wall is chained back and forth, and each replug that it allows is made, shown and undone.
 wall 16 9 > chain.wall
 awk 'BEGIN {

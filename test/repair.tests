@@ -50,6 +50,35 @@ test "two crossed cables are pulled and run again, on a poor network" with scena
   expect_advice(input, 1, advice, "--loss 30 --delay 4 --seed 7")
 }
 
+test "a cable between two connectors of a lone panel is pulled" with scenarios {
+  input = """
+    row A>
+    cable A.top A.left
+    """
+  output = """
+    Settled by tick 2, with 0 of 4 messages lost.
+    Survey 1 from anchor A found 1 panel, 1 wide and 1 high.
+
+       0
+    0  A^
+
+    +----+
+    |a b |
+    |a b |
+    +----+
+
+    Contradiction: A.top-A.left puts A< at (0,-1), but the survey has A^ at (0,0).
+      Loop: A
+    Cables to check first: A.top-A.left
+
+    Repair 1 of 1:
+      unplug A.top  # A^ at (0,0)
+      #    0
+      # 0  A^
+    """
+  expect_output(input, 1, output, "--repair --pixels 2")
+}
+
 test "a sound wall is told of a forgotten cable" with scenarios {
   input = """
     row A^ B> Cv
@@ -292,10 +321,67 @@ test "five steps are too many, and four aren't" with scenarios {
   expect_advice(input, 1, advice)
 }
 
+// When there's no advice
+
 test "a wall that doesn't settle gets no advice, and nor does bad input" with scenarios {
   options = "--loss 100 --ticks 50"
   expect run_on_file(stage, "{options} --repair") == run_on_file(stage, options)
 
   input = "row A^ B^\nrow C^ D^\nshow\nreplug A.right B.bottom\n"
   expect_refusal(input, "line 4: a replug needs two different connectors of one panel", "--repair")
+}
+
+test "advice comes once a later line lets the wall settle" with scenarios {
+  input = """
+    loss 100
+    row A^ B>
+    show
+    loss 0
+    """
+  output = """
+    The wall hasn't settled by tick 40. Lower the loss or raise --ticks.
+
+    Settled by tick 44, with 20 of 25 messages lost.
+    Survey 1 from anchor A found 2 panels, 2 wide and 1 high.
+
+       0   1
+    0  A^  B>
+
+    +--+--+
+    |a |b |
+    +--+--+
+
+    No contradictions or overlaps.
+
+    The connected panels need no repair.
+    """
+  expect_output(input, 0, output, "--repair --pixels 1 --ticks 40")
+}
+
+test "an anchor that was removed and hung again gets no advice until one is chosen" with scenarios {
+  input = """
+    row A^ B> Cv
+    remove A
+    hang A< 0 0
+    show
+    anchor C
+    """
+  output = """
+    The wall has no anchor.
+
+    Settled by tick 7, with 0 of 12 messages lost.
+    Survey 1 from anchor C found 3 panels, 3 wide and 1 high.
+
+       0   1   2
+    0  C^  B<  A>
+
+    +--+--+--+
+    |a |b |c |
+    +--+--+--+
+
+    No contradictions or overlaps.
+
+    The connected panels need no repair.
+    """
+  expect_output(input, 0, output, "--repair --pixels 1")
 }
