@@ -5,10 +5,10 @@ import ./faults { Placement }
 import ./framing { Framing }
 import ./messages { End }
 import ./repair { Repair }
-import ./report { end_text, pose_text }
 import ./search
 import ./tracing
 import ./wall { Wall }
+import ./wording { end_text, pose_text }
 
 const max_listed = 20
 

@@ -5,6 +5,7 @@ import ./model {
 }
 import ./geometry { Heading, Pose }
 import ./messages { Serial }
+import ./report
 import ./script
 
 fn settled_advice(edit wall: Wall) -> List<Text> {

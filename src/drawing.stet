@@ -4,12 +4,13 @@ import ./geometry { Bounds, Cell }
 import ./panel { View }
 import ./pixels { Pixel, Resolution }
 import ./wall { Wall }
+import ./wording
 
 // Prints each panel's name and the way that it's turned, under numbered columns.
 pub fn print_layout(wall: Wall, layout: Layout, bounds: Bounds, print: fn(Str)) {
   var labels = Map<Cell, Text>(), width = "{bounds.columns() - 1}".size
   for cell, group in layout {
-    label = group.map(placed => "{wall.name_of(placed.panel)}{placed.pose.top.arrow}").join("+")
+    label = group.map(placed => wording.label(wall, placed.panel, placed.pose.top)).join("+")
     width = max(width, label.size)
     labels[bounds.offset_of(cell)] = label
   }

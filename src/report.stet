@@ -2,11 +2,12 @@
 import ./drawing
 import ./faults { Cable, Placement }
 import ./framing { Framing }
-import ./geometry { Cell, Pose }
+import ./geometry { Cell }
 import ./loops { Wiring }
-import ./messages { End, Entry, Serial }
+import ./messages { Entry }
 import ./pixels { Resolution }
 import ./wall { Wall }
+import ./wording { cell_text, end_text, names, pose_text }
 
 // Whether the anchor's findings have no loop that disagrees, no overlap and no panel missing.
 pub spec fn is_sound(wall: Wall) -> Bool {
@@ -116,21 +117,6 @@ fn unreached_lines(wall: Wall, placed: [Placement]) -> List<Text> {
   if unreached.is_empty() { [] } else { ["Not connected to the anchor: {names(wall, unreached)}"] }
 }
 
-fn names(wall: Wall, panels: [Serial]) -> Text {
-  panels.map(panel => wall.name_of(panel)).join(" ")
-}
-
 fn cable_text(wall: Wall, cable: Cable) -> Text {
   "{end_text(wall, cable.near)}-{end_text(wall, cable.far)}"
-}
-
-pub fn end_text(wall: Wall, end: End) -> Text { "{wall.name_of(end.panel)}.{end.connector.name}" }
-
-pub fn pose_text(wall: Wall, panel: Serial, pose: Pose, framing: Framing) -> Text {
-  "{wall.name_of(panel)}{pose.turned(framing.quarters).top.arrow} at {cell_text(pose.cell, framing)}"
-}
-
-fn cell_text(cell: Cell, framing: Framing) -> Text {
-  offset = framing.place_of(cell)
-  "({offset.x},{offset.y})"
 }

@@ -1,6 +1,7 @@
 import random
 import ./crew { Crew, turned }
-import ./geometry { Connector }
+import ./geometry { Connector, Pose }
+import ./messages { End, Serial }
 import ./model {
   Rig, enough_ticks, perfect, pose, random_arrow, random_cable, random_change, random_rig,
 }
