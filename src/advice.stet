@@ -15,11 +15,9 @@ const max_listed = 20
 // Follows the report on a settled wall. Apart from the anchor's findings, it uses only the names,
 // and the crew's arrow to turn the comments and layouts.
 pub fn print_advice(wall: Wall, print: fn(Str)) {
-  anchor = wall.network.anchor else return
-  findings =
-    wall.network.panels[anchor].findings() else panic("the anchor of a settled wall has findings")
+  survey = wall.network.finished_survey() else return
   print("")
-  cabling = Cabling(anchor, findings.entry_list())
+  cabling = Cabling(survey.anchor, survey.entries)
   best = search.best_repairs(cabling) catch search.GaveUp(_) {
     return print("Gave up looking for a repair.")
   }

@@ -4,8 +4,8 @@ import random
 import ./cabling { Cabling }
 import ./crew { Crew }
 import ./geometry { Bounds, Cell, Connector, Heading, Pose }
-import ./messages { Entry, Serial }
-import ./network { Conditions }
+import ./messages { Entry }
+import ./network { Conditions, FinishedSurvey }
 import ./pixels { Pixel }
 import ./wall { Action, Socket, Wall }
 
@@ -104,20 +104,16 @@ pub fn Rig.apply(edit self, action: Action) {
   expect network.panels.map(panel => panel.view) == views
 }
 
-pub fn settled_entries(edit wall: Wall) -> List<Frozen<Entry>> {
+pub fn settled_survey(edit wall: Wall) -> FinishedSurvey {
   expect wall.settle(enough_ticks)
-  findings = wall.network.panels[anchor_of(wall)].findings()
-    else panic("the anchor of a settled wall has findings")
-  findings.entry_list()
+  wall.network.finished_survey() else panic("the test's wall has an anchor")
 }
 
-fn anchor_of(wall: Wall) -> Serial {
-  wall.network.anchor else panic("the test's wall has an anchor")
-}
+pub fn settled_entries(edit wall: Wall) -> List<Frozen<Entry>> { settled_survey(edit wall).entries }
 
 pub fn surveyed_cabling(edit wall: Wall) -> Cabling {
-  entries = settled_entries(edit wall)
-  Cabling(anchor_of(wall), entries)
+  survey = settled_survey(edit wall)
+  Cabling(survey.anchor, survey.entries)
 }
 
 // Returns the quarter turns that give the arrow's panel its arrow, if it's connected.

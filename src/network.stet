@@ -1,7 +1,8 @@
 // Simulates the cables, which lose, delay and reorder messages. It doesn't know where panels hang.
 import random
 import ./agreement { is_gathered, is_truthful, remembers_truly }
-import ./messages { End, Message, Serial }
+import ./geometry { Bounds }
+import ./messages { End, Entry, Message, Serial }
 import ./panel { Panel }
 
 pub type Percent = Int where 0 <= it <= 100
@@ -259,4 +260,24 @@ pub fn Network.settle(edit self, max_ticks: Int) -> Bool {
   }
 
   @is_settled()
+}
+
+// What the anchor has gathered. Reports and advice are made from this.
+pub data FinishedSurvey {
+  number: Int,
+  anchor: Serial,
+  bounds: Bounds,
+  entries: List<Frozen<Entry>>,
+}
+
+// Call this only once the wall has settled. Returns none if it has no anchor.
+pub fn Network.finished_survey(self) -> FinishedSurvey? {
+  anchor = try @anchor
+  findings = @panels[anchor].findings() else panic("the anchor of a settled wall has findings")
+  FinishedSurvey {
+    number: @panels[anchor].survey.number,
+    anchor,
+    bounds: findings.bounds,
+    entries: findings.entry_list(),
+  }
 }

@@ -39,24 +39,21 @@ pub fn print_report(wall: Wall, resolution: Resolution, print: fn(Str)) -> Bool 
   claim result == is_sound(wall)
 
   network = wall.network
-  serial = network.anchor else {
+  survey = network.finished_survey() else {
     print("The wall has no anchor.")
     return false
   }
 
-  anchor = network.panels[serial]
-  findings = anchor.findings() else panic("the anchor of a settled wall has findings")
-  entries = findings.entry_list()
-  placed = faults.placements(entries)
-  framing = Framing(wall.arrow, placed, findings.bounds)
+  placed = faults.placements(survey.entries)
+  framing = Framing(wall.arrow, placed, survey.bounds)
   print("Settled by tick {network.now}, with {network.lost} of {network.sent} messages lost.")
-  survey = "Survey {anchor.survey.number} from anchor {wall.name_of(serial)}"
+  title = "Survey {survey.number} from anchor {wall.name_of(survey.anchor)}"
   outline = "{framing.bounds.columns()} wide and {framing.bounds.rows()} high"
-  print("{survey} found {placed.size.with_noun("panel", "panels")}, {outline}.")
+  print("{title} found {placed.size.with_noun("panel", "panels")}, {outline}.")
 
   print_drawings(wall, placed, framing, resolution, print)
 
-  problems = contradiction_lines(wall, Wiring(entries), framing)
+  problems = contradiction_lines(wall, Wiring(survey.entries), framing)
     + overlap_lines(wall, placed, framing)
     + unreached_lines(wall, placed)
   for line in problems { print(line) }
