@@ -1,8 +1,7 @@
 // Tells the crew which plugs to move, in lines that can be added to the wall file.
 import ./cabling { Cabling }
 import ./drawing
-import ./faults { Placement }
-import ./framing { Framing }
+import ./layout { Layout }
 import ./messages { End }
 import ./repair { Repair }
 import ./search
@@ -48,16 +47,15 @@ fn print_repair(wall: Wall, repair: Repair, print: fn(Str)) {
   cables =
     repair.new_cables.map(((near, far)) => Instruction { keyword: "cable", ends: [near, far] })
 
-  // A repair can turn the arrow's panel against the anchor, so each has a framing of its own.
-  placed = repair.poses.map((panel, pose) => Placement { panel, pose })
-  framing = Framing(wall.arrow, placed, tracing.bounds_of(repair.poses))
+  // A repair can turn the arrow's panel against the anchor, so each layout is turned on its own.
+  layout = Layout(repair.poses, tracing.bounds_of(repair.poses), wall.arrow)
   for instruction in steps + cables {
     ends = instruction.ends.map(end => end_text(wall, end)).join(" ")
     var panels = instruction.ends.map(end => end.panel)
     panels.dedup()
-    comment = panels.map(panel => pose_text(wall, panel, repair.poses[panel], framing)).join(", ")
+    comment = panels.map(panel => pose_text(wall, panel, repair.poses[panel], layout)).join(", ")
     print("  {instruction.keyword} {ends}  # {comment}")
   }
 
-  drawing.print_layout(wall, framing.layout_of(placed), framing.bounds, line => print("  # {line}"))
+  drawing.print_layout(wall, layout, line => print("  # {line}"))
 }

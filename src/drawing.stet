@@ -1,25 +1,25 @@
 // Draws a discovered layout, and the test pattern that its panels show.
-import ./faults { Layout }
-import ./geometry { Bounds, Cell }
+import ./layout { Layout, Place }
 import ./panel { View }
 import ./pixels { Pixel, Resolution }
 import ./wall { Wall }
 import ./wording
 
 // Prints each panel's name and the way that it's turned, under numbered columns.
-pub fn print_layout(wall: Wall, layout: Layout, bounds: Bounds, print: fn(Str)) {
-  var labels = Map<Cell, Text>(), width = "{bounds.columns() - 1}".size
-  for cell, group in layout {
-    label = group.map(placed => wording.label(wall, placed.panel, placed.pose.top)).join("+")
+pub fn print_layout(wall: Wall, layout: Layout, print: fn(Str)) {
+  var labels = Map<Place, Text>(), width = "{layout.columns() - 1}".size
+  for place, panels in layout.occupants {
+    label = panels.map(panel => wording.label(wall, panel, layout.poses[panel], layout)).join("+")
     width = max(width, label.size)
-    labels[bounds.offset_of(cell)] = label
+    labels[place] = label
   }
 
-  margin = "{bounds.rows() - 1}".size
-  print(layout_line("", margin, List.filled_by(bounds.columns(), x => "{x}"), width))
-  for y in 0..bounds.rows() {
-    row: List<Text> = List.filled_by(bounds.columns(), x => labels.get(Cell { x, y }) else ".")
-    print(layout_line("{y}", margin, row, width))
+  margin = "{layout.rows() - 1}".size
+  print(layout_line("", margin, List.filled_by(layout.columns(), column => "{column}"), width))
+  for row in 0..layout.rows() {
+    row_labels: List<Text> =
+      List.filled_by(layout.columns(), column => labels.get(Place { column, row }) else ".")
+    print(layout_line("{row}", margin, row_labels, width))
   }
 }
 
@@ -28,20 +28,12 @@ fn layout_line(title: Str, margin: Int, labels: [Text], width: Int) -> Text {
   line.trim_end()
 }
 
-// The layout and its bounds have already been turned by `quarters`.
-pub fn print_picture(
-  wall: Wall,
-  layout: Layout,
-  bounds: Bounds,
-  quarters: Int,
-  resolution: Resolution,
-  print: fn(Str),
-) {
-  seam = "+" + "{"--".repeat(resolution)}+".repeat(bounds.columns())
+pub fn print_picture(wall: Wall, layout: Layout, resolution: Resolution, print: fn(Str)) {
+  seam = "+" + "{"--".repeat(resolution)}+".repeat(layout.columns())
   print(seam)
-  for y in bounds.top..=bounds.bottom {
-    faces = List.filled_by(bounds.columns(), column => {
-      cell_face(wall, layout, Cell { x: bounds.left + column, y }, quarters, resolution)
+  for row in 0..layout.rows() {
+    faces = List.filled_by(layout.columns(), column => {
+      face_at(wall, layout, Place { column, row }, resolution)
     })
 
     for line in 0..resolution { print("|{faces.map(face => face[line]).join("|")}|") }
@@ -49,17 +41,11 @@ pub fn print_picture(
   }
 }
 
-fn cell_face(
-  wall: Wall,
-  layout: Layout,
-  cell: Cell,
-  quarters: Int,
-  resolution: Resolution,
-) -> List<Text> {
-  group = layout.get(cell) else return List.filled(resolution, "  ".repeat(resolution))
-  [placed] = group else return List.filled(resolution, "!!".repeat(resolution))
-  view = wall.network.panels[placed.panel].view else panic("every panel in a settled survey is lit")
-  panel_face(view.turned(quarters), resolution)
+fn face_at(wall: Wall, layout: Layout, place: Place, resolution: Resolution) -> List<Text> {
+  panels = layout.occupants.get(place) else return List.filled(resolution, "  ".repeat(resolution))
+  [panel] = panels else return List.filled(resolution, "!!".repeat(resolution))
+  view = wall.network.panels[panel].view else panic("every panel in a settled survey is lit")
+  panel_face(layout.turned_view(view), resolution)
 }
 
 // The panel lights its pixels in its own order, and the whole frame is then turned as the panel is.

@@ -1,8 +1,14 @@
 import random
 import ./crew
-import ./faults { Placement }
-import ./geometry { Heading }
-import ./model { perfect, pose, random_rig, settled_entries }
+import ./geometry { Bounds, Cell, Heading }
+import ./model { perfect, pose, random_rig, settled_survey }
+import ./wall { Arrow }
+
+// Turns the layout by saying that the anchor, whose top is otherwise up, points to `top`.
+fn settled_layout(edit wall: Wall, bounds: Bounds, top: Heading = :up) -> Layout {
+  survey = settled_survey(edit wall)
+  Layout(survey.poses(), bounds, Arrow { panel: survey.anchor, top })
+}
 
 test "the picture is the same however the other panels are turned" {
   var wall = Wall(perfect), lines = List<Text>()
@@ -11,15 +17,8 @@ test "the picture is the same however the other panels are turned" {
     wall.apply(:hang("P{place}", pose(place % 2, place / 2, each(Heading.all))))
   }
 
-  layout = faults.layout(faults.placements(settled_entries(edit wall)))
-  print_picture(
-    wall,
-    layout,
-    Bounds { left: -1, top: -1, right: 0, bottom: 0 },
-    0,
-    3,
-    line => lines.push(line),
-  )
+  layout = settled_layout(edit wall, Bounds { left: -1, top: -1, right: 0, bottom: 0 })
+  print_picture(wall, layout, 3, line => lines.push(line))
   expect lines == [
     `+------+------+`,
     `|a b c |d e f |`,
@@ -40,13 +39,13 @@ test "any wall shows the one upright pattern wherever it has a panel, however it
   size = 1 + rng.below(6)
   var rig = random_rig(edit rng, 9)
   quarters = each(0..4)
-  placed = faults.placements(settled_entries(edit rig.wall))
-  layout = faults.layout(placed.map(each => Placement { ..each, pose: each.pose.turned(quarters) }))
-  cells =
-    rig.crew.connected().map(panel => crew.turned(rig.crew.seen_from(0, panel), quarters).cell)
-  bounds = model.bounds_of(cells)
-  print_picture(rig.wall, layout, bounds, quarters, size, line => lines.push(line))
+  poses = rig.crew.connected().map(panel => rig.crew.seen_from(0, panel))
+  layout =
+    settled_layout(edit rig.wall, model.bounds_of(poses.map(at => at.cell)), Heading.all[quarters])
+  print_picture(rig.wall, layout, size, line => lines.push(line))
 
+  cells = poses.map(at => crew.turned(at, quarters).cell)
+  bounds = model.bounds_of(cells)
   (width, height) = (bounds.columns() * size, bounds.rows() * size)
   var expected = List<Text>()
   for y in 0..height {
@@ -66,10 +65,9 @@ test "a gap is left empty, and long names stay in their columns" {
   wall.apply(:hang("A", pose(0, 0, :up)))
   wall.apply(:hang("spare", pose(0, 1, :left)))
   wall.apply(:hang("C", pose(1, 1, :down)))
-  layout = faults.layout(faults.placements(settled_entries(edit wall)))
-  bounds = Bounds { left: 0, top: 0, right: 1, bottom: 1 }
-  print_layout(wall, layout, bounds, line => lines.push(line))
-  print_picture(wall, layout, bounds, 0, 1, line => lines.push(line))
+  layout = settled_layout(edit wall, Bounds { left: 0, top: 0, right: 1, bottom: 1 })
+  print_layout(wall, layout, line => lines.push(line))
+  print_picture(wall, layout, 1, line => lines.push(line))
   expect lines == [
     "   0       1",
     "0  A^      .",
@@ -86,9 +84,8 @@ test "the layout counts from its own corner, wherever the anchor is" {
   var wall = Wall(perfect), lines = List<Text>()
   for y in 0..11 { wall.apply(:hang("P{y}", pose(0, -y, :up))) }
   wall.apply(:hang("L", pose(-1, 0, :left)))
-  layout = faults.layout(faults.placements(settled_entries(edit wall)))
-  bounds = Bounds { left: -1, top: -10, right: 0, bottom: 0 }
-  print_layout(wall, layout, bounds, line => lines.push(line))
+  layout = settled_layout(edit wall, Bounds { left: -1, top: -10, right: 0, bottom: 0 })
+  print_layout(wall, layout, line => lines.push(line))
   expect lines[..2] == ["    0     1", " 0  .     P10^"]
   expect lines[10..] == [" 9  .     P1^", "10  L<    P0^"]
 }

@@ -1,6 +1,6 @@
 // Finds what's impossible in the entries that the anchor has gathered.
 import ./geometry { Cell, Pose, touch }
-import ./messages { Contact, End, Entry, Serial }
+import ./messages { Contact, End, Entry }
 
 // A cable as the survey found it, with the poses of the panels at its ends.
 pub data Cable { near: End, near_pose: Pose, far: End, far_pose: Pose }
@@ -49,29 +49,10 @@ pub fn contradictions(surveyed: [Cable]) -> List<Cable> {
   surveyed.filter(cable => cable.implied_pose() != cable.far_pose)
 }
 
-pub data Placement { panel: Serial, pose: Pose }
-
-// The panels in each cell that has any.
-pub type Layout = Map<Cell, List<Placement>>
-
-pub fn placements(entries: [Frozen<Entry>]) -> List<Placement> {
-  // No panel is dropped, repeated or moved.
-  claim is_permutation(result, entries.map(entry => Placement {
-    panel: entry.panel,
-    pose: entry.pose,
-  }))
-
-  entries
-    .map(entry => Placement { panel: entry.panel, pose: entry.pose })
-    .sorted_by(placed => placed.panel)
-}
-
-pub fn layout(placed: [Placement]) -> Layout { placed.group_by(placement => placement.pose.cell) }
-
 // Returns the cells that hold more than one panel.
-pub fn overlaps(placed: [Placement]) -> Layout {
-  claim every a in placed {
-    every b in placed {
+pub fn overlaps(entries: [Frozen<Entry>]) -> Map<Cell, List<Frozen<Entry>>> {
+  claim every a in entries {
+    every b in entries {
       if a != b and a.pose.cell == b.pose.cell {
         result.get(a.pose.cell) is some(group) and group.has(a) and group.has(b)
       }
@@ -79,12 +60,12 @@ pub fn overlaps(placed: [Placement]) -> Layout {
   }
 
   claim every cell, group in result {
-    group.size >= 2 and group == placed.filter(placement => placement.pose.cell == cell)
+    group.size >= 2 and group == entries.filter(entry => entry.pose.cell == cell)
   }
 
-  claim result.is_empty() == every cell: Cell { placed.count(each => each.pose.cell == cell) <= 1 }
+  claim result.is_empty() == every cell: Cell { entries.count(each => each.pose.cell == cell) <= 1 }
 
-  crowded = layout(placed).filter((_, group) => group.size >= 2)
-  prove crowded.is_empty() or placed.count(each => each.pose.cell == crowded.keys()[0]) >= 2
+  crowded = entries.group_by(entry => entry.pose.cell).filter((_, group) => group.size >= 2)
+  prove crowded.is_empty() or entries.count(each => each.pose.cell == crowded.keys()[0]) >= 2
   crowded
 }

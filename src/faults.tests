@@ -7,7 +7,7 @@ import ./wall { Socket, Wall }
 fn can_lie_flat(crew: Crew) -> Bool { crew.flat_cells() is not none }
 
 fn has_faults(entries: [Frozen<Entry>]) -> Bool {
-  contradictions(cables(entries)).size + overlaps(placements(entries)).size > 0
+  contradictions(cables(entries)).size + overlaps(entries).size > 0
 }
 
 test "a correctly cabled wall has no faults" (seed: Int) {
@@ -26,7 +26,7 @@ test "faults are found exactly when the cabling is impossible" (seed: Int) {
 
   // The anchor has heard of every panel and cable, once each.
   reached = rig.crew.connected()
-  expect placements(entries).map(placed => placed.panel) == reached.sorted()
+  expect entries.map(entry => entry.panel) == reached.sorted()
   expect 2 * cables(entries).size == rig.crew.cables.count((end, _) => reached.has(end.panel))
 }
 
@@ -48,6 +48,5 @@ test "a chain that curls back on itself overlaps, though it has no loop" {
 
   entries = settled_entries(edit wall)
   expect contradictions(cables(entries)).is_empty()
-  expect overlaps(placements(entries)).map((_, group) => group.map(placed => placed.panel))
-    == [[0, 4]]
+  expect overlaps(entries).map((_, group) => group.map(entry => entry.panel)) == [[0, 4]]
 }

@@ -1,7 +1,7 @@
 // Simulates the cables, which lose, delay and reorder messages. It doesn't know where panels hang.
 import random
 import ./agreement { is_gathered, is_truthful, remembers_truly }
-import ./geometry { Bounds }
+import ./geometry { Bounds, Pose }
 import ./messages { End, Entry, Message, Serial }
 import ./panel { Panel }
 
@@ -267,17 +267,32 @@ pub data FinishedSurvey {
   number: Int,
   anchor: Serial,
   bounds: Bounds,
-  entries: List<Frozen<Entry>>,
+  entries: List<Frozen<Entry>>,  // in order of serial number
 }
 
 // Call this only once the wall has settled. Returns none if it has no anchor.
 pub fn Network.finished_survey(self) -> FinishedSurvey? {
+  // No panel is dropped, repeated or moved.
+  claim if result is some(survey) {
+    @panels[survey.anchor].findings() is some(found)
+      and is_permutation(survey.entries, found.entries())
+  }
+
   anchor = try @anchor
   findings = @panels[anchor].findings() else panic("the anchor of a settled wall has findings")
   FinishedSurvey {
     number: @panels[anchor].survey.number,
     anchor,
     bounds: findings.bounds,
-    entries: findings.entry_list(),
+    entries: findings.entry_list().sorted_by(entry => entry.panel),
   }
+}
+
+pub fn FinishedSurvey.poses(self) -> Map<Serial, Pose> {
+  claim every entry in @entries { result.has(entry.panel) }
+  claim every panel, pose in result {
+    any entry in @entries { entry.panel == panel and entry.pose == pose }
+  }
+
+  Map.of(@entries, entry => (entry.panel, entry.pose))
 }

@@ -1,13 +1,14 @@
 // Tells the crew what the panels of a settled wall have found.
 import ./drawing
-import ./faults { Cable, Placement }
-import ./framing { Framing }
+import ./faults { Cable }
+import ./gathering { entries_of }
 import ./geometry { Cell }
+import ./layout { Layout }
 import ./loops { Wiring }
 import ./messages { Entry }
 import ./pixels { Resolution }
 import ./wall { Wall }
-import ./wording { cell_text, end_text, names, pose_text }
+import ./wording { end_text, names, place_text, pose_text }
 
 // Whether the anchor's findings have no loop that disagrees, no overlap and no panel missing.
 pub spec fn is_sound(wall: Wall) -> Bool {
@@ -34,6 +35,13 @@ spec fn cover(entries: [Frozen<Entry>], wall: Wall) -> Bool {
   }
 }
 
+proof fn order_hides_no_fault(a: [Frozen<Entry>], b: [Frozen<Entry>], wall: Wall) {
+  require is_permutation(a, b)
+  claim cables_agree(a) == cables_agree(b)
+  claim lie_apart(a) == lie_apart(b)
+  claim cover(a, wall) == cover(b, wall)
+}
+
 // Returns true if all the panels form one picture, with no faults.
 pub fn print_report(wall: Wall, resolution: Resolution, print: fn(Str)) -> Bool {
   claim result == is_sound(wall)
@@ -44,46 +52,40 @@ pub fn print_report(wall: Wall, resolution: Resolution, print: fn(Str)) -> Bool 
     return false
   }
 
-  placed = faults.placements(survey.entries)
-  framing = Framing(wall.arrow, placed, survey.bounds)
+  proof order_hides_no_fault(survey.entries, entries_of(network, survey.anchor), wall)
+  layout = Layout(survey.poses(), survey.bounds, wall.arrow)
   print("Settled by tick {network.now}, with {network.lost} of {network.sent} messages lost.")
   title = "Survey {survey.number} from anchor {wall.name_of(survey.anchor)}"
-  outline = "{framing.bounds.columns()} wide and {framing.bounds.rows()} high"
-  print("{title} found {placed.size.with_noun("panel", "panels")}, {outline}.")
+  outline = "{layout.columns()} wide and {layout.rows()} high"
+  print("{title} found {survey.entries.size.with_noun("panel", "panels")}, {outline}.")
 
-  print_drawings(wall, placed, framing, resolution, print)
+  print("")
+  drawing.print_layout(wall, layout, print)
+  print("")
+  drawing.print_picture(wall, layout, resolution, print)
+  print("")
 
-  problems = contradiction_lines(wall, Wiring(survey.entries), framing)
-    + overlap_lines(wall, placed, framing)
-    + unreached_lines(wall, placed)
+  problems = problem_lines(wall, survey.entries, layout)
   for line in problems { print(line) }
   if problems.is_empty() { print("No contradictions or overlaps.") }
   problems.is_empty()
 }
 
-fn print_drawings(
-  wall: Wall,
-  placed: [Placement],
-  framing: Framing,
-  resolution: Resolution,
-  print: fn(Str),
-) {
-  Framing { quarters, bounds } = framing
-  layout = framing.layout_of(placed)
-  print("")
-  drawing.print_layout(wall, layout, bounds, print)
-  print("")
-  drawing.print_picture(wall, layout, bounds, quarters, resolution, print)
-  print("")
+fn problem_lines(wall: Wall, entries: [Frozen<Entry>], layout: Layout) -> List<Text> {
+  claim result.is_empty() == (cables_agree(entries) and lie_apart(entries) and cover(entries, wall))
+
+  contradiction_lines(wall, Wiring(entries), layout)
+    + overlap_lines(wall, entries, layout)
+    + unreached_lines(wall, entries)
 }
 
-fn contradiction_lines(wall: Wall, wiring: Wiring, framing: Framing) -> List<Text> {
+fn contradiction_lines(wall: Wall, wiring: Wiring, layout: Layout) -> List<Text> {
   claim result.is_empty() == every cable in wiring.cables { cable.agrees() }
 
   var lines = List<Text>()
   for cable in faults.contradictions(wiring.cables) {
-    implied = pose_text(wall, cable.far.panel, cable.implied_pose(), framing)
-    found = pose_text(wall, cable.far.panel, cable.far_pose, framing)
+    implied = pose_text(wall, cable.far.panel, cable.implied_pose(), layout)
+    found = pose_text(wall, cable.far.panel, cable.far_pose, layout)
     lines.push(
       "Contradiction: {cable_text(wall, cable)} puts {implied}, but the survey has {found}."
     )
@@ -95,21 +97,22 @@ fn contradiction_lines(wall: Wall, wiring: Wiring, framing: Framing) -> List<Tex
   lines
 }
 
-fn overlap_lines(wall: Wall, placed: [Placement], framing: Framing) -> List<Text> {
-  claim result.is_empty() == every cell: Cell { placed.count(each => each.pose.cell == cell) <= 1 }
+fn overlap_lines(wall: Wall, entries: [Frozen<Entry>], layout: Layout) -> List<Text> {
+  claim result.is_empty() == every cell: Cell { entries.count(each => each.pose.cell == cell) <= 1 }
 
-  faults.overlaps(placed).map((cell, group) => {
-    "Overlap at {cell_text(cell, framing)}: {names(wall, group.map(each => each.panel))}"
+  faults.overlaps(entries).map((cell, group) => {
+    panels = group.map(entry => entry.panel)
+    "Overlap at {place_text(layout.place_of(cell))}: {names(wall, panels)}"
   })
 }
 
 // No panel can know about these, so they come from the wall file.
-fn unreached_lines(wall: Wall, placed: [Placement]) -> List<Text> {
+fn unreached_lines(wall: Wall, entries: [Frozen<Entry>]) -> List<Text> {
   claim result.is_empty() == every panel, _ in wall.poses {
-    any each in placed { each.panel == panel }
+    any entry in entries { entry.panel == panel }
   }
 
-  reached = Set.of(placed.map(each => each.panel))
+  reached = Set.of(entries.map(entry => entry.panel))
   unreached = wall.poses.keys().filter(panel => not reached.has(panel)).sorted()
   if unreached.is_empty() { [] } else { ["Not connected to the anchor: {names(wall, unreached)}"] }
 }

@@ -1,11 +1,11 @@
 // What the report's verdict on a settled wall means for the real cables and panels. report.stet
 // draws it from the anchor's findings alone.
-import ./faults { Cable, Placement, is_reported }
-import ./framing { quarters_to_turn }
+import ./faults { Cable, is_reported }
 import ./gathering { entries_of, every_entry_is_current, every_panel_is_gathered, shown_pose }
 import ./geometry { Cell, touch }
+import ./layout { quarters_to_turn }
 import ./messages { Contact, End, Entry, Serial }
-import ./network { Network }
+import ./network { FinishedSurvey, Network }
 import ./panel { View }
 import ./pixels { Pixel, Resolution, is_on_panel }
 import ./report { is_sound }
@@ -185,15 +185,15 @@ pub proof fn a_true_arrow_draws_each_panel_as_it_hangs(
   wall: Wall,
   anchor: Serial,
   arrow: Arrow,
-  placed: [Placement],
+  survey: FinishedSurvey,
   panel: Serial,
 ) {
   require is_mapped(wall.network, anchor, arrow.panel), is_mapped(wall.network, anchor, panel)
   require wall.is_cabled_correctly(), wall.poses.has(anchor)
   require wall.poses.get(arrow.panel)?.top == arrow.top
-  require is_permutation(placed, entries_of(wall.network, anchor)
-    .map(entry => Placement { panel: entry.panel, pose: entry.pose }))
-  claim shown_pose(wall.network, panel)?.turned(quarters_to_turn(arrow, placed)) is some(drawn)
+  require is_permutation(survey.entries, entries_of(wall.network, anchor))
+  claim shown_pose(wall.network, panel)?.turned(quarters_to_turn(arrow, survey.poses()))
+      is some(drawn)
     and wall.poses.get(panel) is some(real)
     and drawn.top == real.top
     and drawn.cell.x == real.cell.x - wall.poses[anchor].cell.x

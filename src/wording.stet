@@ -1,6 +1,7 @@
-// How reports and advice write a panel, a connector or a place.
-import ./framing { Framing }
-import ./geometry { Cell, Heading, Pose }
+// How reports and advice write a panel, a connector or a place. Poses are given as seen from the
+// anchor, and are written as the layout turns them.
+import ./geometry { Pose }
+import ./layout { Layout, Place }
 import ./messages { End, Serial }
 import ./wall { Wall }
 
@@ -13,15 +14,14 @@ pub fn names(wall: Wall, panels: [Serial]) -> Text {
 pub fn end_text(wall: Wall, end: End) -> Text { "{wall.name_of(end.panel)}.{end.connector.name}" }
 
 // As in "A>".
-pub fn label(wall: Wall, panel: Serial, top: Heading) -> Text { "{wall.name_of(panel)}{top.arrow}" }
+pub fn label(wall: Wall, panel: Serial, pose: Pose, layout: Layout) -> Text {
+  "{wall.name_of(panel)}{layout.turned_top(pose).arrow}"
+}
 
 // As in "A> at (1,2)".
-pub fn pose_text(wall: Wall, panel: Serial, pose: Pose, framing: Framing) -> Text {
-  "{label(wall, panel, pose.turned(framing.quarters).top)} at {cell_text(pose.cell, framing)}"
+pub fn pose_text(wall: Wall, panel: Serial, pose: Pose, layout: Layout) -> Text {
+  "{label(wall, panel, pose, layout)} at {place_text(layout.place_of(pose.cell))}"
 }
 
 // As in "(1,2)".
-pub fn cell_text(cell: Cell, framing: Framing) -> Text {
-  offset = framing.place_of(cell)
-  "({offset.x},{offset.y})"
-}
+pub fn place_text(place: Place) -> Text { "({place.column},{place.row})" }
