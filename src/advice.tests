@@ -1,6 +1,6 @@
 import random
 import ./crew { Crew, turned }
-import ./model {
+import ./rigs {
   Rig, enough_ticks, perfect, pick, pose, random_arrow, random_change, random_replug, tangled_rig,
 }
 import ./geometry { Heading, Pose }
@@ -41,7 +41,7 @@ fn reported_layout(wall: Wall) -> List<Text> {
 
 // Describes each panel by name, as a comment would, counting from their top left corner.
 fn Crew.places(self, poses: Map<Serial, Pose>) -> Map<Text, Text> {
-  bounds = model.bounds_of(poses.map((_, at) => at.cell))
+  bounds = rigs.bounds_of(poses.map((_, at) => at.cell))
   Map.of_pairs(poses.map((panel, at) => {
     name = @names[panel]
     (name, "{name}{at.top.arrow} at ({at.cell.x - bounds.left},{at.cell.y - bounds.top})")
@@ -50,7 +50,7 @@ fn Crew.places(self, poses: Map<Serial, Pose>) -> Map<Text, Text> {
 
 // Describes each connected panel as it shows itself, turned to suit the arrow.
 fn shown_places(rig: Rig) -> Map<Text, Text> {
-  quarters = model.arrow_quarters(rig.crew, rig.wall)
+  quarters = rigs.arrow_quarters(rig.crew, rig.wall)
   rig.crew.places(Map.of(rig.crew.connected(), panel => {
     view = rig.wall.network.panels[panel].view else panic("a connected panel is lit")
     (panel, turned(view.fix.pose, quarters))

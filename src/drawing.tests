@@ -1,7 +1,7 @@
 import random
 import ./crew
 import ./geometry { Bounds, Cell, Heading }
-import ./model { perfect, pose, random_rig, settled_survey }
+import ./rigs { perfect, pose, random_rig, settled_survey }
 import ./wall { Arrow }
 
 // Turns the layout by saying that the anchor, whose top is otherwise up, points to `top`.
@@ -41,11 +41,11 @@ test "any wall shows the one upright pattern wherever it has a panel, however it
   quarters = each(0..4)
   poses = rig.crew.connected().map(panel => rig.crew.seen_from(0, panel))
   layout =
-    settled_layout(edit rig.wall, model.bounds_of(poses.map(at => at.cell)), Heading.all[quarters])
+    settled_layout(edit rig.wall, rigs.bounds_of(poses.map(at => at.cell)), Heading.all[quarters])
   print_picture(rig.wall, layout, size, line => lines.push(line))
 
   cells = poses.map(at => crew.turned(at, quarters).cell)
-  bounds = model.bounds_of(cells)
+  bounds = rigs.bounds_of(cells)
   (width, height) = (bounds.columns() * size, bounds.rows() * size)
   var expected = List<Text>()
   for y in 0..height {

@@ -1,7 +1,7 @@
 import random
 import ./crew { Crew }
 import ./geometry { Connector }
-import ./model { perfect, pose, random_cable, random_rig, settled_entries }
+import ./rigs { perfect, pose, random_cable, random_rig, settled_entries }
 import ./wall { Socket, Wall }
 
 fn can_lie_flat(crew: Crew) -> Bool { crew.flat_cells() is not none }

@@ -1,6 +1,6 @@
 import random
 import ./geometry { origin }
-import ./model { perfect, pose, random_cable, random_rig, settled_entries }
+import ./rigs { perfect, pose, random_cable, random_rig, settled_entries }
 import ./wall { Socket, Wall }
 
 test "a reported loop is a real loop of cables, which doesn't come back to its starting pose" (

@@ -1,5 +1,5 @@
 import ./geometry { Connector }
-import ./model { enough_ticks }
+import ./rigs { enough_ticks }
 
 const slow = Conditions { seed: 1, loss: 0, max_delay: 40 }
 

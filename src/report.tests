@@ -2,7 +2,7 @@ import random
 import ./crew { Crew, turned }
 import ./geometry { Connector, Pose }
 import ./messages { End, Serial }
-import ./model {
+import ./rigs {
   Rig, enough_ticks, perfect, pose, random_arrow, random_cable, random_change, random_rig,
 }
 import ./wall { Socket }
@@ -28,7 +28,7 @@ fn Crew.expected_cut_off(self) -> List<Text> {
 
 // Returns just the connected panels, where they think that they are, turned to suit the arrow.
 fn Crew.as_believed(self, wall: Wall) -> Crew {
-  quarters = model.arrow_quarters(self, wall)
+  quarters = rigs.arrow_quarters(self, wall)
   @from_corner(@connected().filter_map(panel => {
     (panel, turned(try wall.network.panels[panel].view?.fix.pose, quarters))
   }))
@@ -36,7 +36,7 @@ fn Crew.as_believed(self, wall: Wall) -> Crew {
 
 // Returns just these panels, counted from their top left corner.
 fn Crew.from_corner(self, shown: [(Serial, Pose)]) -> Crew {
-  bounds = model.bounds_of(shown.map(each => each.1.cell))
+  bounds = rigs.bounds_of(shown.map(each => each.1.cell))
   poses = Map.of(shown, ((panel, at)) => {
     (panel, pose(at.cell.x - bounds.left, at.cell.y - bounds.top, at.top))
   })
@@ -52,7 +52,7 @@ fn Crew.whereabouts(self, panel: Serial) -> Text {
 
 // Checks the report's second line, and the rows of its layout.
 fn Crew.expect_layout(self, anchor: Serial, lines: [Text]) {
-  bounds = model.bounds_of(@poses.map((_, each) => each.cell))
+  bounds = rigs.bounds_of(@poses.map((_, each) => each.cell))
   count = @poses.size.with_noun("panel", "panels")
   outline = "{bounds.right + 1} wide and {bounds.bottom + 1} high"
   expect lines[1].ends_with(" from anchor {@names[anchor]} found {count}, {outline}.")
@@ -118,7 +118,7 @@ fn expect_true_report(edit rig: Rig) {
     return
   }
 
-  quarters = model.arrow_quarters(crew, rig.wall)
+  quarters = rigs.arrow_quarters(crew, rig.wall)
   overlaps = crew.expected_overlaps(
     Map.of(
       cells.keys(),

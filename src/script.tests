@@ -1,4 +1,4 @@
-import ./model { pose }
+import ./rigs { pose }
 
 fn steps(text: Str) -> List<Step> { parse(text).map(line => line.step) }
 

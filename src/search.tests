@@ -2,7 +2,7 @@ import random
 import ./crew { Crew }
 import ./geometry { Connector, Heading }
 import ./messages { End }
-import ./model { Rig, perfect, pick, pose, random_rig, surveyed_cabling, tangled_rig }
+import ./rigs { Rig, perfect, pick, pose, random_rig, surveyed_cabling, tangled_rig }
 import ./wall { Socket, Wall }
 
 // Returns every step that the connected panels allow, in the order that a repair lists them.
@@ -109,7 +109,7 @@ test "the most compact repairs of a chained wall come first, however it's bent" 
   }
 
   rig.apply(:anchor(pick(edit rng, rig.crew.names)))
-  for _ in 0..3 { rig.apply(model.random_replug(edit rng)) }
+  for _ in 0..3 { rig.apply(rigs.random_replug(edit rng)) }
   expect best_repairs(surveyed_cabling(edit rig.wall)) == rig.crew.best_by_trying_all()
 }
 

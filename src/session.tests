@@ -1,6 +1,6 @@
 import random
 import ./geometry { Heading }
-import ./model { Rig, enough_ticks, random_cable, random_change, random_replug }
+import ./rigs { Rig, enough_ticks, random_cable, random_change, random_replug }
 import ./wall { Socket }
 
 fn socket_text(socket: Socket) -> Text { "{socket.panel}.{socket.connector.name}" }
@@ -26,7 +26,7 @@ fn possible_action(edit rng: random.Rng, rig: Rig) -> Action {
     action = match rng.below(10) {
       0 => random_cable(edit rng)
       1 => random_replug(edit rng)
-      2 => model.random_arrow(edit rng)
+      2 => rigs.random_arrow(edit rng)
       else => random_change(edit rng)
     }
 
@@ -45,7 +45,7 @@ test "a file has the same effect as taking its steps by hand" (seed: Int) {
   var rng = random.new(seed), rig = Rig { wall: Wall(conditions) }
   var file = "row P0^ P1^ P2^\nrow P3^ P4^ P5^\nrow P6^ P7^ P8^\n", expected = List<Text>()
   for place in 0..9 {
-    rig.apply(:hang("P{place}", model.pose(place % 3, place / 3, :up)))
+    rig.apply(:hang("P{place}", rigs.pose(place % 3, place / 3, :up)))
   }
 
   for _ in 0..12 {
@@ -92,7 +92,7 @@ test "arrow lines change no tick, message, survey, fault, repair or verdict" (se
   var plain = "", with_arrows = ""
   for step in 0..15 {
     action: Action = if step < 9 {
-      :hang("P{step}", model.pose(step % 3, step / 3, model.pick(edit rng, Heading.all)))
+      :hang("P{step}", rigs.pose(step % 3, step / 3, rigs.pick(edit rng, Heading.all)))
     } else {
       possible_action(edit rng, rig)
     }
@@ -118,6 +118,6 @@ test "arrow lines change no tick, message, survey, fault, repair or verdict" (se
 }
 
 fn random_arrow_line(edit rng: random.Rng, rig: Rig) -> Text {
-  panel = model.pick(edit rng, rig.crew.poses.keys())
-  action_text(:arrow(rig.crew.names[panel], model.pick(edit rng, Heading.all)))
+  panel = rigs.pick(edit rng, rig.crew.poses.keys())
+  action_text(:arrow(rig.crew.names[panel], rigs.pick(edit rng, Heading.all)))
 }

@@ -1,7 +1,7 @@
 import random
 import ./cabling { Step }
 import ./crew { Crew }
-import ./model { pick, surveyed_cabling, tangled_rig }
+import ./rigs { pick, surveyed_cabling, tangled_rig }
 
 fn cells(cabling: Cabling) -> Map<Serial, Cell>? {
   Map.of_pairs((try lay_out(cabling)).map((panel, pose) => (panel, pose.cell)))

@@ -1,6 +1,6 @@
 import random
 import ./messages { Findings, Survey }
-import ./model { Rig, enough_ticks, perfect, pose, random_cable, random_change, random_rig }
+import ./rigs { Rig, enough_ticks, perfect, pose, random_cable, random_change, random_rig }
 
 test "panels map a wall of any shape, however they're turned" (seed: Int) {
   var rng = random.new(seed)
@@ -53,9 +53,9 @@ test "the latest arrow lasts until its panel is removed or turned" (seed: Int) {
   var rig = random_rig(edit rng, 12)
   for _ in 0..60 {
     rig.apply(match rng.below(8) {
-      0 => model.random_arrow(edit rng)
+      0 => rigs.random_arrow(edit rng)
       1 => random_cable(edit rng)
-      2 => model.random_replug(edit rng)
+      2 => rigs.random_replug(edit rng)
       else => random_change(edit rng)
     })
   }
@@ -66,7 +66,7 @@ test "a replug moves just its own plugs, however tangled the wall is" (seed: Int
   var rig = random_rig(edit rng, 11)
   for _ in 0..rng.below(30) { rig.apply(random_cable(edit rng)) }
   expect rig.wall.settle(enough_ticks)
-  for _ in 0..20 { rig.apply(model.random_replug(edit rng)) }
+  for _ in 0..20 { rig.apply(rigs.random_replug(edit rng)) }
   expect rig.wall.settle(enough_ticks)
 }
 

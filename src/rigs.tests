@@ -1,5 +1,5 @@
-// Random walls, each kept beside the plain model in crew.tests, which says what its panels should
-// discover.
+// Walls for tests to use. A rig keeps a wall beside the plain model in crew.tests, which says what
+// its panels should discover.
 import random
 import ./cabling { Cabling }
 import ./crew { Crew }
