@@ -1,7 +1,7 @@
 import random
 import ./crew
 import ./geometry { Bounds, Cell, Heading }
-import ./rigs { perfect, pose, random_rig, settled_survey }
+import ./rigs { grid_rig, perfect, pose, random_rig, settled_survey }
 import ./wall { Arrow }
 
 // Turns the layout by saying that the anchor, whose top is otherwise up, points to `top`.
@@ -11,12 +11,9 @@ fn settled_layout(edit wall: Wall, bounds: Bounds, top: Heading = :up) -> Layout
 }
 
 test "the picture is the same however the other panels are turned" {
-  var wall = Wall(perfect), lines = List<Text>()
-  wall.apply(:hang("A", pose(1, 1, :up)))
-  for place in 0..3 {
-    wall.apply(:hang("P{place}", pose(place % 2, place / 2, each(Heading.all))))
-  }
-
+  tops = List.filled_by(3, _ => each(Heading.all)) + [Heading.up]
+  var wall = grid_rig(2, tops).wall, lines = List<Text>()
+  wall.apply(:anchor("P3"))
   layout = settled_layout(edit wall, Bounds { left: -1, top: -1, right: 0, bottom: 0 })
   print_picture(wall, layout, 3, line => lines.push(line))
   expect lines == [

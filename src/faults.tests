@@ -1,7 +1,7 @@
 import random
 import ./crew { Crew }
 import ./geometry { Connector }
-import ./rigs { perfect, pose, random_cable, random_rig, settled_entries }
+import ./rigs { perfect, pose, random_cable, random_rig, settled_entries, spaced_rig }
 import ./wall { Socket, Wall }
 
 fn can_lie_flat(crew: Crew) -> Bool { crew.flat_cells() is not none }
@@ -39,8 +39,7 @@ test "a panel that's cabled to itself is a contradiction" {
 }
 
 test "a chain that curls back on itself overlaps, though it has no loop" {
-  var wall = Wall(perfect)
-  for index in 0..5 { wall.apply(:hang("P{index}", pose(2 * index, 0, :up))) }
+  var wall = spaced_rig(5).wall
   for index in 0..4 {
     from = Socket { panel: "P{index}", connector: :right }
     wall.apply(:cable(from, Socket { panel: "P{index + 1}", connector: :bottom }))

@@ -1,7 +1,7 @@
 import random
 import ./geometry { origin }
-import ./rigs { perfect, pose, random_cable, random_rig, settled_entries }
-import ./wall { Socket, Wall }
+import ./rigs { grid_rig, random_cable, random_rig, settled_entries, upright }
+import ./wall { Socket }
 
 test "a reported loop is a real loop of cables, which doesn't come back to its starting pose" (
   seed: Int,
@@ -39,11 +39,7 @@ test "if one wrong cable causes a contradiction, it's among the suspects" (seed:
 }
 
 test "a cable from one side of a full wall to the other is the only suspect" {
-  var wall = Wall(perfect)
-  for place in 0..12 {
-    wall.apply(:hang("P{place}", pose(place % 4, place / 4, :up)))
-  }
-
+  var wall = grid_rig(4, upright(12)).wall
   wall.apply(
     :cable(Socket { panel: "P4", connector: :left }, Socket { panel: "P7", connector: :right })
   )

@@ -3,7 +3,7 @@ import ./crew { Crew, turned }
 import ./geometry { Connector, Pose }
 import ./messages { End, Serial }
 import ./rigs {
-  Rig, enough_ticks, perfect, pose, random_arrow, random_cable, random_change, random_rig,
+  Rig, enough_ticks, pose, random_arrow, random_cable, random_change, random_rig, spaced_rig,
 }
 import ./wall { Socket }
 
@@ -157,8 +157,7 @@ test "a tangled wall has all its faults listed" (seed: Int) {
 
 // A chain has no loop, so its only faults are overlaps, which random walls seldom have alone.
 test "the report is true of every chain of six panels" {
-  var rig = Rig { wall: Wall(perfect) }
-  for index in 0..6 { rig.apply(:hang("P{index}", pose(2 * index, 0, :up))) }
+  var rig = spaced_rig(6)
   for index in 0..5 {
     from = Socket { panel: "P{index}", connector: each(Connector.left, :top, :right) }
     rig.apply(:cable(from, Socket { panel: "P{index + 1}", connector: :bottom }))

@@ -19,6 +19,31 @@ pub fn pose(x: Int, y: Int, top: Heading) -> Pose { Pose { cell: Cell { x, y }, 
 // A wall and its model, which are given the same actions.
 pub data Rig { wall: Wall, crew: Crew = Crew {} }
 
+// A grid's places count along each row in turn, and each panel is named for its place, as in P0.
+pub fn hang_in_grid(place: Size, columns: Size, top: Heading) -> Action {
+  :hang("P{place}", pose(place % columns, place / columns, top))
+}
+
+// Fills a grid in order, with a panel for each of the `tops`.
+pub fn grid_rig(columns: Size, tops: [Heading], conditions: Conditions = perfect) -> Rig {
+  var rig = Rig { wall: Wall(conditions) }
+  for place, top in tops { rig.apply(hang_in_grid(place, columns, top)) }
+  rig
+}
+
+pub fn upright(count: Size) -> List<Heading> { List.filled(count, Heading.up) }
+
+pub fn random_tops(edit rng: random.Rng, count: Size) -> List<Heading> {
+  List.filled_by(count, _ => pick(edit rng, Heading.all))
+}
+
+// Hangs a row of upright panels that don't touch, and so have no cables.
+pub fn spaced_rig(count: Size) -> Rig {
+  var rig = Rig { wall: Wall(perfect) }
+  for index in 0..count { rig.apply(:hang("P{index}", pose(2 * index, 0, :up))) }
+  rig
+}
+
 // Hangs `count` panels on a grid of 4 by 3, in any order and any way up, on a poor network.
 pub fn random_rig(edit rng: random.Rng, count: Size) -> Rig {
   conditions = Conditions {
@@ -31,7 +56,7 @@ pub fn random_rig(edit rng: random.Rng, count: Size) -> Rig {
   var places = List.filled_by(12, place => place)
   rng.shuffle(edit places)
   for place in places[..count] {
-    rig.apply(:hang("P{place}", pose(place % 4, place / 4, pick(edit rng, Heading.all))))
+    rig.apply(hang_in_grid(place, 4, pick(edit rng, Heading.all)))
   }
 
   rig

@@ -1,9 +1,9 @@
 import random
 import ./crew { Crew }
-import ./geometry { Connector, Heading }
+import ./geometry { Connector }
 import ./messages { End }
-import ./rigs { Rig, perfect, pick, pose, random_rig, surveyed_cabling, tangled_rig }
-import ./wall { Socket, Wall }
+import ./rigs { grid_rig, pick, random_rig, random_tops, surveyed_cabling, tangled_rig, upright }
+import ./wall { Socket }
 
 // Returns every step that the connected panels allow, in the order that a repair lists them.
 fn Crew.all_steps(self) -> List<Step> {
@@ -76,11 +76,7 @@ test "the search finds what trying everything does, on five panels in a tangle" 
   set_time_limit(120s)
   var rng = random.new(1), lengths = Set<Int?>()
   for _ in 0..60 {
-    var rig = Rig { wall: Wall(perfect) }
-    for place in 0..5 {
-      rig.apply(:hang("P{place}", pose(place % 2, place / 2, pick(edit rng, Heading.all))))
-    }
-
+    var rig = grid_rig(2, random_tops(edit rng, 5))
     var sockets = rig.crew.names.flat_map(panel => {
       Connector.all.map(connector => Socket { panel, connector })
     })
@@ -98,11 +94,8 @@ test "the search finds what trying everything does, on five panels in a tangle" 
 
 // A chain has many ways to bend, so this is where the order decides what's listed.
 test "the most compact repairs of a chained wall come first, however it's bent" (seed: Int) {
-  var rng = random.new(seed), rig = Rig { wall: Wall(perfect) }
-  for place in 0..12 {
-    rig.apply(:hang("P{place}", pose(place % 6, place / 6, pick(edit rng, Heading.all))))
-  }
-
+  var rng = random.new(seed)
+  var rig = grid_rig(6, random_tops(edit rng, 12))
   for place in 0..5 {
     connector = rig.crew.poses[place].connector_toward(:down)
     rig.apply(:unplug(Socket { panel: "P{place}", connector }))
@@ -130,10 +123,7 @@ test "undoing one replug is among the best repairs, whenever it made a fault" (s
 
 // Any shuffle of a panel's plugs looks like a turn and at most one replug.
 test "a panel that was replugged twice is repaired with one replug" {
-  var rig = Rig { wall: Wall(perfect) }
-  for place in 0..6 {
-    rig.apply(:hang("P{place}", pose(place % 3, place / 3, :up)))
-  }
+  var rig = grid_rig(3, upright(6))
 
   // These move three plugs around in a circle.
   bottom = Socket { panel: "P1", connector: :bottom }
@@ -144,11 +134,7 @@ test "a panel that was replugged twice is repaired with one replug" {
 }
 
 test "a search that runs out of effort gives nothing, even if it had found some" {
-  var rig = Rig { wall: Wall(perfect) }
-  for place in 0..9 {
-    rig.apply(:hang("P{place}", pose(place % 3, place / 3, :up)))
-  }
-
+  var rig = grid_rig(3, upright(9))
   middle = Socket { panel: "P4", connector: :left }
   rig.apply(:replug(middle, Socket { ..middle, connector: :right }))
   cabling = surveyed_cabling(edit rig.wall)

@@ -1,6 +1,6 @@
 import random
 import ./geometry { Heading }
-import ./rigs { Rig, enough_ticks, random_cable, random_change, random_replug }
+import ./rigs { Rig, enough_ticks, grid_rig, random_cable, random_change, random_replug, upright }
 import ./wall { Socket }
 
 fn socket_text(socket: Socket) -> Text { "{socket.panel}.{socket.connector.name}" }
@@ -42,12 +42,8 @@ fn add_report(edit wall: Wall, edit lines: List<Text>) -> Verdict {
 
 test "a file has the same effect as taking its steps by hand" (seed: Int) {
   conditions = Conditions { seed, loss: 20, max_delay: 3 }
-  var rng = random.new(seed), rig = Rig { wall: Wall(conditions) }
+  var rng = random.new(seed), rig = grid_rig(3, upright(9), conditions)
   var file = "row P0^ P1^ P2^\nrow P3^ P4^ P5^\nrow P6^ P7^ P8^\n", expected = List<Text>()
-  for place in 0..9 {
-    rig.apply(:hang("P{place}", rigs.pose(place % 3, place / 3, :up)))
-  }
-
   for _ in 0..12 {
     if rng.chance(0.3) {
       file.add("show\n")
@@ -92,7 +88,7 @@ test "arrow lines change no tick, message, survey, fault, repair or verdict" (se
   var plain = "", with_arrows = ""
   for step in 0..15 {
     action: Action = if step < 9 {
-      :hang("P{step}", rigs.pose(step % 3, step / 3, rigs.pick(edit rng, Heading.all)))
+      rigs.hang_in_grid(step, 3, rigs.pick(edit rng, Heading.all))
     } else {
       possible_action(edit rng, rig)
     }

@@ -1,6 +1,8 @@
 import random
 import ./messages { Findings, Survey }
-import ./rigs { Rig, enough_ticks, perfect, pose, random_cable, random_change, random_rig }
+import ./rigs {
+  Rig, enough_ticks, grid_rig, perfect, pose, random_cable, random_change, random_rig,
+}
 
 test "panels map a wall of any shape, however they're turned" (seed: Int) {
   var rng = random.new(seed)
@@ -150,12 +152,8 @@ test "a miscabled wall settles too, and never mixes surveys" (seed: Int) {
 }
 
 test "a small wall recovers from each change to each panel, at each tick of a survey" {
-  var rig = Rig { wall: Wall(Conditions { ..perfect, max_delay: 2 }) }
+  var rig = grid_rig(2, Heading.all, Conditions { ..perfect, max_delay: 2 })
   var finished = Map<Survey, Frozen<Findings>>()
-  for place in 0..4 {
-    rig.apply(:hang("P{place}", pose(place % 2, place / 2, Heading.all[place])))
-  }
-
   rig.apply(:hang("tail", pose(2, 1, :down)))
   watch(edit rig.wall, edit finished, each(0..24))
 
