@@ -3,8 +3,7 @@ import ./crew { Crew, turned }
 import ./rigs {
   Rig, enough_ticks, perfect, pick, pose, random_arrow, random_change, random_replug, tangled_rig,
 }
-import ./geometry { Heading, Pose }
-import ./messages { Serial }
+import ./geometry { Heading }
 import ./report
 import ./script
 
@@ -39,24 +38,6 @@ fn reported_layout(wall: Wall) -> List<Text> {
   text.split_text("\n\n")[1].lines().map(line => "{line}")
 }
 
-// Describes each panel by name, as a comment would, counting from their top left corner.
-fn Crew.places(self, poses: Map<Serial, Pose>) -> Map<Text, Text> {
-  bounds = rigs.bounds_of(poses.map((_, at) => at.cell))
-  Map.of_pairs(poses.map((panel, at) => {
-    name = @names[panel]
-    (name, "{name}{at.top.arrow} at ({at.cell.x - bounds.left},{at.cell.y - bounds.top})")
-  }))
-}
-
-// Describes each connected panel as it shows itself, turned to suit the arrow.
-fn shown_places(rig: Rig) -> Map<Text, Text> {
-  quarters = rigs.arrow_quarters(rig.crew, rig.wall)
-  rig.crew.places(Map.of(rig.crew.connected(), panel => {
-    view = rig.wall.network.panels[panel].view else panic("a connected panel is lit")
-    (panel, turned(view.fix.pose, quarters))
-  }))
-}
-
 // The check that README.md asks of the crew: whether the connected panels hang as a layout shows
 // them, turned some way.
 fn Crew.hangs_as(self, layout: [Text]) -> Bool {
@@ -68,16 +49,16 @@ fn Crew.hangs_as(self, layout: [Text]) -> Bool {
   }
 
   [0, 1, 2, 3].any(quarters => {
-    real = Map.of(@connected(), panel => (panel, turned(@poses[panel], quarters)))
-    Set.of(@places(real).values()) == drawn
+    real = @from_corner(panel => turned(@poses[panel], quarters))
+    Set.of(real.poses.keys().map(panel => real.whereabouts(panel))) == drawn
   })
 }
 
 fn Rig.paste(edit self, lines: [Text]) {
   for line in script.parse(lines.join("\n")) {
     :act(action) = line.step else panic("a repair has only actions")
-    expect @crew.apply(action) is not none
-    @wall.apply(action)
+    expect @allows(action)
+    @apply(action)
   }
 }
 
@@ -97,7 +78,8 @@ fn expect_to_mend(take rig: Rig, lines: [Text]) {
   layout = listed_layout(lines)
   expect layout == reported_layout(rig.wall)
 
-  shown = shown_places(rig)
+  believed = rig.as_believed()
+  shown = Map.of(connected, panel => (believed.names[panel], believed.whereabouts(panel)))
   for line in lines[..lines.size - layout.size] {
     (instruction, some(comment)) = line.cut_text("  # ") else panic("each line has a comment")
     var names = instruction.words().list()[1..].map(socket => socket.cut('.').0)

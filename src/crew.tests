@@ -1,7 +1,7 @@
 // A plain model of what the crew's actions do, written from README.md. It reads nothing from a Wall
 // and has arithmetic of its own, so that a slip in the real code can't be in both.
 import ./cabling { Step }
-import ./geometry { Cell, Connector, Heading, Pose }
+import ./geometry { Bounds, Cell, Connector, Heading, Pose }
 import ./messages { End, Serial }
 import ./wall { Action, Socket }
 
@@ -187,4 +187,29 @@ pub fn turned(pose: Pose, quarters: Size) -> Pose {
   if quarters == 0 { return pose }
   Pose { cell, top } = turned(pose, quarters - 1)
   Pose { cell: Cell { x: -cell.y, y: cell.x }, top: Heading.all[(Int(top) + 1) % 4] }
+}
+
+pub fn bounds_of(cells: [Cell]) -> Bounds {
+  xs = cells.map(cell => cell.x).sorted()
+  ys = cells.map(cell => cell.y).sorted()
+  Bounds { left: xs[0], top: ys[0], right: xs[xs.size - 1], bottom: ys[ys.size - 1] }
+}
+
+// Returns just the connected panels, in the poses that `pose_of` gives, counted from their top left
+// corner.
+pub fn Crew.from_corner(self, pose_of: fn(Serial) -> Pose) -> Crew {
+  var poses = Map.of(@connected(), panel => (panel, pose_of(panel)))
+  bounds = bounds_of(poses.map((_, pose) => pose.cell))
+  for _, edit pose in poses {
+    pose.cell = Cell { x: pose.cell.x - bounds.left, y: pose.cell.y - bounds.top }
+  }
+
+  Crew { ..self, poses }
+}
+
+pub fn Crew.label(self, panel: Serial) -> Text { "{@names[panel]}{@poses[panel].top.arrow}" }
+
+// Describes a panel as a contradiction or a repair's comment does.
+pub fn Crew.whereabouts(self, panel: Serial) -> Text {
+  "{@label(panel)} at ({@poses[panel].cell.x},{@poses[panel].cell.y})"
 }

@@ -38,11 +38,11 @@ test "any wall shows the one upright pattern wherever it has a panel, however it
   quarters = each(0..4)
   poses = rig.crew.connected().map(panel => rig.crew.seen_from(0, panel))
   layout =
-    settled_layout(edit rig.wall, rigs.bounds_of(poses.map(at => at.cell)), Heading.all[quarters])
+    settled_layout(edit rig.wall, crew.bounds_of(poses.map(at => at.cell)), Heading.all[quarters])
   print_picture(rig.wall, layout, size, line => lines.push(line))
 
   cells = poses.map(at => crew.turned(at, quarters).cell)
-  bounds = rigs.bounds_of(cells)
+  bounds = crew.bounds_of(cells)
   (width, height) = (bounds.columns() * size, bounds.rows() * size)
   var expected = List<Text>()
   for y in 0..height {

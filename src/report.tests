@@ -1,9 +1,9 @@
 import random
-import ./crew { Crew, turned }
+import ./crew { Crew, bounds_of, turned }
 import ./geometry { Connector, Pose }
 import ./messages { End, Serial }
 import ./rigs {
-  Rig, enough_ticks, pose, random_arrow, random_cable, random_change, random_rig, spaced_rig,
+  Rig, enough_ticks, random_arrow, random_cable, random_change, random_rig, spaced_rig,
 }
 import ./wall { Socket }
 
@@ -26,33 +26,9 @@ fn Crew.expected_cut_off(self) -> List<Text> {
   if cut_off.is_empty() { [] } else { ["Not connected to the anchor: {@list(cut_off)}"] }
 }
 
-// Returns just the connected panels, where they think that they are, turned to suit the arrow.
-fn Crew.as_believed(self, wall: Wall) -> Crew {
-  quarters = rigs.arrow_quarters(self, wall)
-  @from_corner(@connected().filter_map(panel => {
-    (panel, turned(try wall.network.panels[panel].view?.fix.pose, quarters))
-  }))
-}
-
-// Returns just these panels, counted from their top left corner.
-fn Crew.from_corner(self, shown: [(Serial, Pose)]) -> Crew {
-  bounds = rigs.bounds_of(shown.map(each => each.1.cell))
-  poses = Map.of(shown, ((panel, at)) => {
-    (panel, pose(at.cell.x - bounds.left, at.cell.y - bounds.top, at.top))
-  })
-
-  Crew { ..self, poses }
-}
-
-fn Crew.label(self, panel: Serial) -> Text { "{@names[panel]}{@poses[panel].top.arrow}" }
-
-fn Crew.whereabouts(self, panel: Serial) -> Text {
-  "{@label(panel)} at ({@poses[panel].cell.x},{@poses[panel].cell.y})"
-}
-
 // Checks the report's second line, and the rows of its layout.
 fn Crew.expect_layout(self, anchor: Serial, lines: [Text]) {
-  bounds = rigs.bounds_of(@poses.map((_, each) => each.cell))
+  bounds = bounds_of(@poses.map((_, each) => each.cell))
   count = @poses.size.with_noun("panel", "panels")
   outline = "{bounds.right + 1} wide and {bounds.bottom + 1} high"
   expect lines[1].ends_with(" from anchor {@names[anchor]} found {count}, {outline}.")
@@ -106,7 +82,7 @@ fn expect_true_report(edit rig: Rig) {
   expect lines.filter(line => line.starts_with("Not connected")) == cut_off
   expect lines.has("No contradictions or overlaps.") == is_passed
 
-  believed = crew.as_believed(rig.wall)
+  believed = rig.as_believed()
   believed.expect_layout(anchor, lines)
   listed = lines.filter(line => line.starts_with("Contradiction: "))
   expect listed == believed.expected_contradictions()
@@ -118,7 +94,7 @@ fn expect_true_report(edit rig: Rig) {
     return
   }
 
-  quarters = rigs.arrow_quarters(crew, rig.wall)
+  quarters = rig.arrow_quarters()
   overlaps = crew.expected_overlaps(
     Map.of(
       cells.keys(),
@@ -176,9 +152,8 @@ test "any true arrow draws a correct wall as it hangs, whichever is the anchor" 
   rig.apply(:anchor(rig.crew.names[anchor]))
   expect rig.wall.settle(enough_ticks)
 
-  connected = rig.crew.connected()
-  as_hung = rig.crew.from_corner(connected.map(panel => (panel, rig.crew.poses[panel])))
-  for panel in connected {
+  as_hung = rig.crew.from_corner(panel => rig.crew.poses[panel])
+  for panel in rig.crew.connected() {
     var lines = List<Text>()
     rig.apply(:arrow(as_hung.names[panel], as_hung.poses[panel].top))
     _ = print_report(rig.wall, 1, line => lines.push(line))

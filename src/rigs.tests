@@ -2,9 +2,9 @@
 // its panels should discover.
 import random
 import ./cabling { Cabling }
-import ./crew { Crew }
-import ./geometry { Bounds, Cell, Connector, Heading, Pose }
-import ./messages { Entry }
+import ./crew { Crew, bounds_of, turned }
+import ./geometry { Cell, Connector, Heading, Pose }
+import ./messages { Entry, Serial }
 import ./network { Conditions, FinishedSurvey }
 import ./pixels { Pixel }
 import ./wall { Action, Socket, Wall }
@@ -110,6 +110,11 @@ pub fn random_change(edit rng: random.Rng) -> Action {
   }
 }
 
+pub fn Rig.allows(self, action: Action) -> Bool {
+  var trial = copy @crew
+  trial.apply(action) is not none
+}
+
 // A random action often names a panel or a cable that isn't there, and both must then refuse it.
 pub fn Rig.apply(edit self, action: Action) {
   var views = @wall.network.panels.map(panel => panel.view)
@@ -141,18 +146,21 @@ pub fn surveyed_cabling(edit wall: Wall) -> Cabling {
   Cabling(survey.anchor, survey.entries)
 }
 
-// Returns the quarter turns that give the arrow's panel its arrow, if it's connected.
-pub fn arrow_quarters(crew: Crew, wall: Wall) -> Size {
-  (panel, top) = crew.arrow else return 0
-  if not crew.connected().has(panel) { return 0 }
-  view = wall.network.panels[panel].view else panic("a connected panel is lit")
-  (4 + Int(top) - Int(view.fix.pose.top)) % 4
+fn Rig.shown_pose(self, panel: Serial) -> Pose {
+  @wall.network.panels[panel].view?.fix.pose else panic("a connected panel is lit")
 }
 
-pub fn bounds_of(cells: [Cell]) -> Bounds {
-  xs = cells.map(cell => cell.x).sorted()
-  ys = cells.map(cell => cell.y).sorted()
-  Bounds { left: xs[0], top: ys[0], right: xs[xs.size - 1], bottom: ys[ys.size - 1] }
+// Returns the quarter turns that give the arrow's panel its arrow, if it's connected.
+pub fn Rig.arrow_quarters(self) -> Size {
+  (panel, top) = @crew.arrow else return 0
+  if not @crew.connected().has(panel) { return 0 }
+  (4 + Int(top) - Int(@shown_pose(panel).top)) % 4
+}
+
+// Returns just the connected panels, where they think that they are, turned to suit the arrow.
+pub fn Rig.as_believed(self) -> Crew {
+  quarters = @arrow_quarters()
+  @crew.from_corner(panel => turned(@shown_pose(panel), quarters))
 }
 
 // Checks every panel and pixel of a correctly cabled wall that has settled.

@@ -30,8 +30,7 @@ fn possible_action(edit rng: random.Rng, rig: Rig) -> Action {
       else => random_change(edit rng)
     }
 
-    var trial = copy rig.crew
-    if trial.apply(action) is not none { return action }
+    if rig.allows(action) { return action }
   }
 }
 
