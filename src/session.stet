@@ -22,28 +22,31 @@ pub fn run(text: Str, settings: Settings, print: fn(Str)) -> Verdict {
   lines = script.parse(text)
   rehearse(lines, settings.conditions)
 
+  (earlier_lines, max_ticks) = plan_last_report(lines, settings.max_ticks)
   var wall = Wall(settings.conditions)
-  for index, line in lines {
+  for line in earlier_lines {
     match line.step {
       :act(action) => act(edit wall, action, line.number)
       :loss(percent) => wall.set_loss(percent)
       :wait(ticks) => for _ in 0..ticks { wall.tick() }
-      // The wall is always shown at the end, so a last `show` adds nothing.
-      :show => if index < lines.size - 1 {
+      :show => {
         _ = show(edit wall, settings, print)
         print("")
       }
     }
   }
 
-  max_ticks = if only_arrows_follow_a_show(lines) { 0 } else { settings.max_ticks }
   show(edit wall, Settings { ..settings, max_ticks }, print)
 }
 
-// Such a wall has had its wait already, and an `arrow` line mustn't earn it a second one.
-fn only_arrows_follow_a_show(lines: [Line]) -> Bool {
-  index = lines.find_last_where(line => line.step is not :act(:arrow(_, _))) else return false
-  lines[index].step == :show and index < lines.size - 1
+// Every file ends with a report, and a `show` on its last line is that report. Returns the lines
+// that come before it, and how long it waits for the wall to settle.
+fn plan_last_report(lines: [Line], max_ticks: Int) -> ([Line], Int) {
+  if lines.last()?.step == :show { return (lines[..lines.size - 1], max_ticks) }
+
+  // After a `show` the wall has had its wait, and `arrow` lines mustn't earn it a second one.
+  has_waited = lines.last_where(line => line.step is not :act(:arrow(_, _)))?.step == :show
+  (lines, if has_waited { 0 } else { max_ticks })
 }
 
 // Tries the actions with no time passing, so that a mistake is refused before anything is printed.
