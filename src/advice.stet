@@ -1,8 +1,8 @@
 // Tells the crew which plugs to move, in lines that can be added to the wall file.
-import ./cabling { Cabling }
+import ./cabling { Cabling, Step }
 import ./drawing
 import ./layout { Layout }
-import ./messages { End }
+import ./messages { Serial }
 import ./repair { Repair }
 import ./search
 import ./tracing
@@ -21,41 +21,48 @@ pub fn print_advice(wall: Wall, print: fn(Str)) {
     return print("Gave up looking for a repair.")
   }
 
-  if best.is_empty() {
-    return print("No repair of {search.max_steps} steps or fewer.")
-  }
-
-  for index, steps in best.first_items(max_listed) {
-    repair = Repair(copy cabling, steps)
-    if steps.is_empty() and repair.new_cables.is_empty() {
-      return print("The connected panels need no repair.")
+  match best {
+    [] => print("No repair of {search.max_steps} steps or fewer.")
+    [[]] => print_advice_on_sound_cabling(wall, cabling, print)
+    else => for index, steps in best.first_items(max_listed) {
+      print_repair(wall, Repair(copy cabling, steps), index + 1, best.size, print)
     }
-
-    print("Repair {index + 1} of {best.size}:")
-    print_repair(wall, repair, print)
   }
 }
 
-data Instruction { keyword: Text, ends: List<End> }
+// It needs no step, but two panels may still touch without a cable.
+fn print_advice_on_sound_cabling(wall: Wall, take cabling: Cabling, print: fn(Str)) {
+  repair = Repair(cabling, [])
+  if repair.new_cables.is_empty() {
+    print("The connected panels need no repair.")
+  } else {
+    print_repair(wall, repair, number: 1, count: 1, print)
+  }
+}
 
-fn print_repair(wall: Wall, repair: Repair, print: fn(Str)) {
-  steps = repair.steps.map(step => match step {
-    :unplug(end) => Instruction { keyword: "unplug", ends: [end] }
-    :replug(first, second) => Instruction { keyword: "replug", ends: [first, second] }
-  })
-
-  cables =
-    repair.new_cables.map(((near, far)) => Instruction { keyword: "cable", ends: [near, far] })
-
+fn print_repair(wall: Wall, repair: Repair, number: Int, count: Int, print: fn(Str)) {
   // A repair can turn the arrow's panel against the anchor, so each layout is turned on its own.
   layout = Layout(repair.poses, tracing.bounds_of(repair.poses), wall.arrow)
-  for instruction in steps + cables {
-    ends = instruction.ends.map(end => end_text(wall, end)).join(" ")
-    var panels = instruction.ends.map(end => end.panel)
-    panels.dedup()
-    comment = panels.map(panel => pose_text(wall, panel, repair.poses[panel], layout)).join(", ")
-    print("  {instruction.keyword} {ends}  # {comment}")
+  print("Repair {number} of {count}:")
+  for step in repair.steps {
+    print("  {step_text(wall, step)}  # {panel_text(wall, step.first_end().panel, layout)}")
+  }
+
+  for (near, far) in repair.new_cables {
+    comment = "{panel_text(wall, near.panel, layout)}, {panel_text(wall, far.panel, layout)}"
+    print("  cable {end_text(wall, near)} {end_text(wall, far)}  # {comment}")
   }
 
   drawing.print_layout(wall, layout, line => print("  # {line}"))
+}
+
+fn step_text(wall: Wall, step: Step) -> Text {
+  match step {
+    :unplug(end) => "unplug {end_text(wall, end)}"
+    :replug(first, second) => "replug {end_text(wall, first)} {end_text(wall, second)}"
+  }
+}
+
+fn panel_text(wall: Wall, panel: Serial, layout: Layout) -> Text {
+  pose_text(wall, panel, layout.poses[panel], layout)
 }

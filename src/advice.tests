@@ -83,7 +83,7 @@ fn expect_to_mend(take rig: Rig, lines: [Text]) {
   for line in lines[..lines.size - layout.size] {
     (instruction, some(comment)) = line.cut_text("  # ") else panic("each line has a comment")
     var names = instruction.words().list()[1..].map(socket => socket.cut('.').0)
-    names.dedup()
+    names.dedup()  // A replug names its one panel twice.
     expect comment == names.map(name => shown[name]).join(", ")
   }
 }
