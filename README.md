@@ -156,15 +156,15 @@ its report finds nothing wrong, which can also happen when wrong cabling describ
 Proved of every wall that has settled, whatever was lost, delayed or changed on the way. These are about
 the panels that cables connect to the anchor.
 - If the cabling is correct, each knows where it really hangs and how it's turned, as seen from the
-  anchor (src/settled.stet), and no two of their pixels share a position (src/verdict.stet).
+  anchor (src/settled.stet), and no two of their pixels share a position (src/picture.stet).
 - If the cabling is correct, a true `arrow` line for any of them turns the layout to just how they hang,
   whichever is the anchor. However it's turned, no two of their pixels share a position
-  (src/verdict.stet). Printing the turned report is only tested.
+  (src/picture.stet). Printing the turned report is only tested.
 - The anchor has gathered each of them once, and no other panel. They all show the same outline, which
   holds them all and is no larger than it need be (src/gathering.stet and src/messages.stet).
 - A wall is called sound only if every cable's ends touch in the discovered layout, no two panels share a
   place and none is cut off. A correctly cabled wall has no contradiction or overlap found, and is
-  called sound if it's all connected to its anchor (src/verdict.stet and src/report.stet).
+  called sound if it's all connected to its anchor (src/soundness.stet and src/report.stet).
 - As time passes, the wall stays settled and no panel's picture changes (src/network.stet).
 
 Proved at all times:

@@ -1,0 +1,92 @@
+// Proves that a correctly cabled wall that has settled shows a true picture: an `arrow` line turns
+// it to how the panels hang, and no two pixels share a position.
+import ./gathering { entries_of, every_entry_is_current, every_panel_is_gathered, shown_pose }
+import ./layout { quarters_to_turn }
+import ./messages { Serial }
+import ./network { FinishedSurvey }
+import ./panel { View }
+import ./pixels { Pixel, Resolution, is_on_panel }
+import ./settled { every_panel_knows_its_place, is_mapped }
+import ./soundness { correct_panels_lie_apart }
+import ./wall { Arrow, Wall }
+
+// The turned picture differs from the real wall only in where it counts from.
+pub proof fn a_true_arrow_draws_each_panel_as_it_hangs(
+  wall: Wall,
+  anchor: Serial,
+  arrow: Arrow,
+  survey: FinishedSurvey,
+  panel: Serial,
+) {
+  require is_mapped(wall.network, anchor, arrow.panel), is_mapped(wall.network, anchor, panel)
+  require wall.is_cabled_correctly(), wall.poses.has(anchor)
+  require wall.poses.get(arrow.panel)?.top == arrow.top
+  require is_permutation(survey.entries, entries_of(wall.network, anchor))
+  claim shown_pose(wall.network, panel)?.turned(quarters_to_turn(arrow, survey.poses()))
+      is some(drawn)
+    and wall.poses.get(panel) is some(real)
+    and drawn.top == real.top
+    and drawn.cell.x == real.cell.x - wall.poses[anchor].cell.x
+    and drawn.cell.y == real.cell.y - wall.poses[anchor].cell.y
+
+  every_panel_is_gathered(wall.network, anchor, arrow.panel)
+  prove every entry in entries_of(wall.network, anchor) {
+    shown_pose(wall.network, entry.panel) == entry.pose
+  } by {
+    every_entry_is_current(wall.network, anchor, anchor, entry)
+    every_panel_is_gathered(wall.network, anchor, entry.panel)
+  }
+
+  every_panel_knows_its_place(wall.network, wall.poses, anchor, arrow.panel)
+  every_panel_knows_its_place(wall.network, wall.poses, anchor, panel)
+}
+
+pub proof fn a_correct_wall_shows_no_position_twice(
+  wall: Wall,
+  anchor: Serial,
+  a: (Serial, Pixel),
+  b: (Serial, Pixel),
+  resolution: Resolution,
+) {
+  require is_mapped(wall.network, anchor, a.0), is_mapped(wall.network, anchor, b.0)
+  require wall.is_cabled_correctly(), wall.poses.has(anchor)
+  require is_on_panel(a.1, resolution), is_on_panel(b.1, resolution), a != b
+  claim wall.network.panels[a.0].view is some(first)
+    and wall.network.panels[b.0].view is some(second)
+    and first.position(a.1, resolution) != second.position(b.1, resolution)
+
+  // Different panels have different cells, and all have the same outline.
+  correct_panels_lie_apart(wall, anchor, a.0, b.0)
+  gathering.one_outline_holds_every_panel(wall.network, anchor, a.0)
+  gathering.one_outline_holds_every_panel(wall.network, anchor, b.0)
+  if wall.network.panels[a.0].view is some(first)
+      and wall.network.panels[b.0].view is some(second) {
+    pixels.no_two_pixels_share_a_position(
+      a.1, first.fix.pose, b.1, second.fix.pose, first.outline.bounds, resolution,
+    )
+  }
+}
+
+// That's still so once an `arrow` line has turned the two panels' views into `first` and `second`.
+pub proof fn a_turned_wall_shows_no_position_twice(
+  wall: Wall,
+  anchor: Serial,
+  a: (Serial, Pixel),
+  first: View,
+  b: (Serial, Pixel),
+  second: View,
+  quarters: Int,
+  resolution: Resolution,
+) {
+  require is_mapped(wall.network, anchor, a.0), is_mapped(wall.network, anchor, b.0)
+  require wall.is_cabled_correctly(), wall.poses.has(anchor)
+  require is_on_panel(a.1, resolution), is_on_panel(b.1, resolution), a != b
+  require wall.network.panels[a.0].view?.turned(quarters) == first
+  require wall.network.panels[b.0].view?.turned(quarters) == second
+  claim first.position(a.1, resolution) != second.position(b.1, resolution)
+
+  correct_panels_lie_apart(wall, anchor, a.0, b.0)
+  pixels.no_two_pixels_share_a_position(
+    a.1, first.fix.pose, b.1, second.fix.pose, first.outline.bounds, resolution,
+  )
+}
