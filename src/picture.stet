@@ -41,11 +41,13 @@ pub proof fn a_true_arrow_draws_each_panel_as_it_hangs(
   every_panel_knows_its_place(wall.network, wall.poses, anchor, panel)
 }
 
+// This holds of the panels' own views, and of the views that an `arrow` line has turned.
 pub proof fn a_correct_wall_shows_no_position_twice(
   wall: Wall,
   anchor: Serial,
   a: (Serial, Pixel),
   b: (Serial, Pixel),
+  quarters: Int,
   resolution: Resolution,
 ) {
   require is_mapped(wall.network, anchor, a.0), is_mapped(wall.network, anchor, b.0)
@@ -54,6 +56,8 @@ pub proof fn a_correct_wall_shows_no_position_twice(
   claim wall.network.panels[a.0].view is some(first)
     and wall.network.panels[b.0].view is some(second)
     and first.position(a.1, resolution) != second.position(b.1, resolution)
+    and first.turned(quarters).position(a.1, resolution)
+      != second.turned(quarters).position(b.1, resolution)
 
   // Different panels have different cells, and all have the same outline.
   correct_panels_lie_apart(wall, anchor, a.0, b.0)
@@ -61,32 +65,24 @@ pub proof fn a_correct_wall_shows_no_position_twice(
   gathering.one_outline_holds_every_panel(wall.network, anchor, b.0)
   if wall.network.panels[a.0].view is some(first)
       and wall.network.panels[b.0].view is some(second) {
-    pixels.no_two_pixels_share_a_position(
-      a.1, first.fix.pose, b.1, second.fix.pose, first.outline.bounds, resolution,
-    )
+    views_share_no_position(a.1, first, b.1, second, resolution)
+    views_share_no_position(a.1, first.turned(quarters), b.1, second.turned(quarters), resolution)
   }
 }
 
-// That's still so once an `arrow` line has turned the two panels' views into `first` and `second`.
-pub proof fn a_turned_wall_shows_no_position_twice(
-  wall: Wall,
-  anchor: Serial,
-  a: (Serial, Pixel),
+proof fn views_share_no_position(
+  a: Pixel,
   first: View,
-  b: (Serial, Pixel),
+  b: Pixel,
   second: View,
-  quarters: Int,
   resolution: Resolution,
 ) {
-  require is_mapped(wall.network, anchor, a.0), is_mapped(wall.network, anchor, b.0)
-  require wall.is_cabled_correctly(), wall.poses.has(anchor)
-  require is_on_panel(a.1, resolution), is_on_panel(b.1, resolution), a != b
-  require wall.network.panels[a.0].view?.turned(quarters) == first
-  require wall.network.panels[b.0].view?.turned(quarters) == second
-  claim first.position(a.1, resolution) != second.position(b.1, resolution)
+  require is_on_panel(a, resolution), is_on_panel(b, resolution)
+  require first.outline.bounds == second.outline.bounds
+  require first.fix.pose.cell != second.fix.pose.cell or (first == second and a != b)
+  claim first.position(a, resolution) != second.position(b, resolution)
 
-  correct_panels_lie_apart(wall, anchor, a.0, b.0)
   pixels.no_two_pixels_share_a_position(
-    a.1, first.fix.pose, b.1, second.fix.pose, first.outline.bounds, resolution,
+    a, first.fix.pose, b, second.fix.pose, first.outline.bounds, resolution,
   )
 }
