@@ -33,9 +33,9 @@ Survey 1 from anchor A found 6 panels, 3 wide and 2 high.
 No contradictions or overlaps.
 ```
 
-Try also a wall that's repaired on a slow network, and one with two plugs crossed:
+Try also an arch that's rearranged on a slow network, and one with two plugs crossed:
 
-    tmp/main examples/repairs.wall --delay 8 --seed 7
+    tmp/main examples/arch.wall --delay 8 --seed 7
     tmp/main examples/crossed.wall --repair
 
 With no file, it reads standard input, and `--help` lists the options. The exit code describes the wall

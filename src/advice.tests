@@ -56,7 +56,7 @@ fn Crew.hangs_as(self, layout: [Text]) -> Bool {
 
 fn Rig.paste(edit self, lines: [Text]) {
   for line in script.parse(lines.join("\n")) {
-    :act(action) = line.step else panic("a repair has only actions")
+    :act(action) = line.event else panic("a repair has only actions")
     expect @allows(action)
     @apply(action)
   }

@@ -15,7 +15,7 @@ pub spec fn is_sound(wall: Wall) -> Bool {
   anchor = wall.network.anchor else return false
   findings = wall.network.panels[anchor].findings() else return false
   cables_agree(findings.entries())
-    and lie_apart(findings.entries())
+    and no_cell_is_crowded(findings.entries())
     and cover(findings.entries(), wall)
 }
 
@@ -25,7 +25,7 @@ spec fn cables_agree(entries: [Frozen<Entry>]) -> Bool {
   }
 }
 
-spec fn lie_apart(entries: [Frozen<Entry>]) -> Bool {
+spec fn no_cell_is_crowded(entries: [Frozen<Entry>]) -> Bool {
   every cell: Cell { entries.count(entry => entry.pose.cell == cell) <= 1 }
 }
 
@@ -38,7 +38,7 @@ spec fn cover(entries: [Frozen<Entry>], wall: Wall) -> Bool {
 proof fn order_hides_no_fault(a: [Frozen<Entry>], b: [Frozen<Entry>], wall: Wall) {
   require is_permutation(a, b)
   claim cables_agree(a) == cables_agree(b)
-  claim lie_apart(a) == lie_apart(b)
+  claim no_cell_is_crowded(a) == no_cell_is_crowded(b)
   claim cover(a, wall) == cover(b, wall)
 }
 
@@ -72,7 +72,8 @@ pub fn print_report(wall: Wall, resolution: Resolution, print: fn(Str)) -> Bool 
 }
 
 fn problem_lines(wall: Wall, entries: [Frozen<Entry>], layout: Layout) -> List<Text> {
-  claim result.is_empty() == (cables_agree(entries) and lie_apart(entries) and cover(entries, wall))
+  claim result.is_empty()
+    == (cables_agree(entries) and no_cell_is_crowded(entries) and cover(entries, wall))
 
   contradiction_lines(wall, Wiring(entries), layout)
     + overlap_lines(wall, entries, layout)

@@ -7,9 +7,10 @@ import ./wall { Action, Socket }
 const max_wait = 1_000_000
 pub type Ticks = Int where 0 <= it <= max_wait
 
-pub type Step = act(Action) | loss(Percent) | wait(Ticks) | show
+// What a line makes happen. A `row` line has one for each of its panels.
+pub type Event = act(Action) | loss(Percent) | wait(Ticks) | show
 
-pub data Line { number: Int, step: Step }
+pub data Line { number: Int, event: Event }
 
 // A line that can't be read or carried out.
 pub data BadLine { number: Int, reason: Text }
@@ -39,11 +40,11 @@ pub fn parse(text: Str) -> List<Line> {
     number = index + 1
     words = line.cut('#').0.words().list()
     if words.is_empty() { continue }
-    steps = parse_line(words, edit next_row) catch e {
+    events = parse_line(words, edit next_row) catch e {
       fail BadLine { number, reason: "expected {e.wanted}, but found \"{e.found}\"" }
     }
 
-    for step in steps { lines.push(Line { number, step }) }
+    for event in events { lines.push(Line { number, event }) }
   }
 
   lines
@@ -59,13 +60,13 @@ fn with_line_feeds(text: Str) -> Text {
   plain
 }
 
-fn parse_line(words: [Str], edit next_row: Int) -> List<Step> {
+fn parse_line(words: [Str], edit next_row: Int) -> List<Event> {
   keyword = Keyword.from_name(words[0]) else fail Expected {
     wanted: "one of {Keyword.all.map(each => each.name).join(", ")}",
     found: words[0],
   }
 
-  step: Step = match (keyword, words[1..]) {
+  event: Event = match (keyword, words[1..]) {
     (:row, [_, ..]) => {
       next_row += 1
       return parse_row(words[1..], next_row - 1)
@@ -92,19 +93,19 @@ fn parse_line(words: [Str], edit next_row: Int) -> List<Step> {
     else => fail Expected { wanted: "a line like \"{keyword.usage}\"", found: words.join(" ") }
   }
 
-  [step]
+  [event]
 }
 
-fn parse_row(words: [Str], y: Int) -> List<Step> {
-  var steps = List<Step>()
+fn parse_row(words: [Str], y: Int) -> List<Event> {
+  var events = List<Event>()
   for x, word in words {
-    if word != "." { steps.push(parse_hang(word, Cell { x, y })) }
+    if word != "." { events.push(parse_hang(word, Cell { x, y })) }
   }
 
-  steps
+  events
 }
 
-fn parse_hang(word: Str, cell: Cell) -> Step {
+fn parse_hang(word: Str, cell: Cell) -> Event {
   (panel, top) = turned_panel(word)
   :act(:hang(panel, Pose { cell, top }))
 }

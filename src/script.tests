@@ -1,6 +1,6 @@
 import ./rigs { pose }
 
-fn steps(text: Str) -> List<Step> { parse(text).map(line => line.step) }
+fn events(text: Str) -> List<Event> { parse(text).map(line => line.event) }
 
 fn mistake(text: Str) -> Text {
   _ = parse(text) catch e { return "{e.number}: {e.reason}" }
@@ -8,14 +8,14 @@ fn mistake(text: Str) -> Text {
 }
 
 test "rows hang from the top down, and a dot leaves a gap" {
-  expect steps("# a wall\r\n\r\nrow A^ . vv # the top\r\n  row . B_2<\r\n") == [
+  expect events("# a wall\r\n\r\nrow A^ . vv # the top\r\n  row . B_2<\r\n") == [
     :act(:hang("A", pose(0, 0, :up))),
     :act(:hang("v", pose(2, 0, :down))),
     :act(:hang("B_2", pose(1, 1, :left))),
   ]
 }
 
-expect steps("\u{feff}show") == [:show]
+expect events("\u{feff}show") == [:show]
 
 table Ending          | mark: Str {
   line_feed           | "\n"
@@ -26,16 +26,16 @@ table Ending          | mark: Str {
   paragraph_separator | "\u{2029}"
 }
 
-data Written { has_step: Bool, has_comment: Bool, ending: Ending }
+data Written { has_event: Bool, has_comment: Bool, ending: Ending }
 
 test "every line is read, under its own number, however the lines end" (file: List<Written>) {
   var text = "", expected = List<Line>()
   for index, line in file {
-    step = if line.has_step { "wait {index}" } else { "" }
+    event = if line.has_event { "wait {index}" } else { "" }
     comment = if line.has_comment { "# show" } else { "" }
-    text.add("{step} {comment}{line.ending.mark}")
-    if line.has_step {
-      expected.push(Line { number: index + 1, step: :wait(index) })
+    text.add("{event} {comment}{line.ending.mark}")
+    if line.has_event {
+      expected.push(Line { number: index + 1, event: :wait(index) })
     }
   }
 
@@ -45,14 +45,14 @@ test "every line is read, under its own number, however the lines end" (file: Li
 test "each other kind of line" {
   a = Socket { panel: "A", connector: :top }
   b = Socket { panel: "B", connector: :left }
-  expect steps("hang A> -1 2") == [:act(:hang("A", pose(-1, 2, :right)))]
-  expect steps("remove A\nswap A B") == [:act(:remove("A")), :act(:swap("A", "B"))]
-  expect steps("turn A<") == [:act(:turn("A", :left))]
-  expect steps("arrow Av") == [:act(:arrow("A", :down))]
-  expect steps("reboot A\nanchor B") == [:act(:reboot("A")), :act(:anchor("B"))]
-  expect steps("cable A.top B.left\nunplug A.top") == [:act(:cable(a, b)), :act(:unplug(a))]
-  expect steps("replug A.top A.left") == [:act(:replug(a, Socket { ..a, connector: :left }))]
-  expect steps("loss 100\nwait 0\nshow") == [:loss(100), :wait(0), :show]
+  expect events("hang A> -1 2") == [:act(:hang("A", pose(-1, 2, :right)))]
+  expect events("remove A\nswap A B") == [:act(:remove("A")), :act(:swap("A", "B"))]
+  expect events("turn A<") == [:act(:turn("A", :left))]
+  expect events("arrow Av") == [:act(:arrow("A", :down))]
+  expect events("reboot A\nanchor B") == [:act(:reboot("A")), :act(:anchor("B"))]
+  expect events("cable A.top B.left\nunplug A.top") == [:act(:cable(a, b)), :act(:unplug(a))]
+  expect events("replug A.top A.left") == [:act(:replug(a, Socket { ..a, connector: :left }))]
+  expect events("loss 100\nwait 0\nshow") == [:loss(100), :wait(0), :show]
 }
 
 test "a wait is read exactly when it's at most a million ticks, however many digits it has" (
@@ -62,7 +62,7 @@ test "a wait is read exactly when it's at most a million ticks, however many dig
   zeros = each(0..30)
   word = "{leading}{"0".repeat(zeros)}{last % 10}"
   if word.to_float() is some(size) and size <= 1e6 {
-    expect steps("wait {word}") is [:wait(count)] and F64(count) == size
+    expect events("wait {word}") is [:wait(count)] and F64(count) == size
   } else {
     expect mistake("wait {word}")
       == "1: expected a number of ticks from 0 to 1,000,000, but found \"{word}\""

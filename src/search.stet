@@ -8,7 +8,7 @@ import ./tracing { Conflict, Trace }
 pub const max_steps = 4
 
 // Effort is counted in the panels and plugs that are visited, and not in time, so that every
-// machine gives the same advice. This much takes two or three seconds.
+// machine gives the same advice. This much takes about one to three seconds.
 pub const max_effort = 20_000_000
 
 pub type GaveUp {}

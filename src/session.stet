@@ -25,7 +25,7 @@ pub fn run(text: Str, settings: Settings, print: fn(Str)) -> Verdict {
   (earlier_lines, max_ticks) = plan_last_report(lines, settings.max_ticks)
   var wall = Wall(settings.conditions)
   for line in earlier_lines {
-    match line.step {
+    match line.event {
       :act(action) => act(edit wall, action, line.number)
       :loss(percent) => wall.set_loss(percent)
       :wait(ticks) => for _ in 0..ticks { wall.tick() }
@@ -42,10 +42,10 @@ pub fn run(text: Str, settings: Settings, print: fn(Str)) -> Verdict {
 // Every file ends with a report, and a `show` on its last line is that report. Returns the lines
 // that come before it, and how long it waits for the wall to settle.
 fn plan_last_report(lines: [Line], max_ticks: Int) -> ([Line], Int) {
-  if lines.last()?.step == :show { return (lines[..lines.size - 1], max_ticks) }
+  if lines.last()?.event == :show { return (lines[..lines.size - 1], max_ticks) }
 
   // After a `show` the wall has had its wait, and `arrow` lines mustn't earn it a second one.
-  has_waited = lines.last_where(line => line.step is not :act(:arrow(_, _)))?.step == :show
+  has_waited = lines.last_where(line => line.event is not :act(:arrow(_, _)))?.event == :show
   (lines, if has_waited { 0 } else { max_ticks })
 }
 
@@ -53,7 +53,7 @@ fn plan_last_report(lines: [Line], max_ticks: Int) -> ([Line], Int) {
 fn rehearse(lines: [Line], conditions: Conditions) {
   var wall = Wall(conditions)
   for line in lines {
-    if line.step is :act(action) { act(edit wall, action, line.number) }
+    if line.event is :act(action) { act(edit wall, action, line.number) }
   }
 }
 

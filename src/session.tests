@@ -39,7 +39,7 @@ fn add_report(edit wall: Wall, edit lines: List<Text>) -> Verdict {
   if report.print_report(wall, 1, line => lines.push(line)) { :sound } else { :faulty }
 }
 
-test "a file has the same effect as taking its steps by hand" (seed: Int) {
+test "a file has the same effect as carrying out its lines by hand" (seed: Int) {
   conditions = Conditions { seed, loss: 20, max_delay: 3 }
   var rng = random.new(seed), rig = grid_rig(3, upright(9), conditions)
   var file = "row P0^ P1^ P2^\nrow P3^ P4^ P5^\nrow P6^ P7^ P8^\n", expected = List<Text>()
@@ -85,9 +85,9 @@ test "arrow lines change no tick, message, survey, fault, repair or verdict" (se
   conditions = Conditions { seed, loss: 20, max_delay: 3 }
   var rng = random.new(seed), rig = Rig { wall: Wall(conditions) }
   var plain = "", with_arrows = ""
-  for step in 0..15 {
-    action: Action = if step < 9 {
-      rigs.hang_in_grid(step, 3, rigs.pick(edit rng, Heading.all))
+  for index in 0..15 {
+    action: Action = if index < 9 {
+      rigs.hang_in_grid(index, 3, rigs.pick(edit rng, Heading.all))
     } else {
       possible_action(edit rng, rig)
     }
@@ -96,7 +96,7 @@ test "arrow lines change no tick, message, survey, fault, repair or verdict" (se
     with_arrows.add("{action_text(action)}\n")
     rig.apply(action)
 
-    pause = if step == 14 or rng.chance(0.2) { "show" } else { "wait {rng.below(5)}" }
+    pause = if index == 14 or rng.chance(0.2) { "show" } else { "wait {rng.below(5)}" }
     plain.add("{pause}\n")
     with_arrows.add("{random_arrow_line(edit rng, rig)}\n{pause}\n")
   }

@@ -3,15 +3,15 @@ import server/scenarios { CommandResult }
 import /src/main { expect_report, run_on_file, run_tool }
 
 const stage: Str = embed "../examples/stage.wall"
-const repairs: Str = embed "../examples/repairs.wall"
+const arch: Str = embed "../examples/arch.wall"
 const crossed: Str = embed "../examples/crossed.wall"
 const stage_output: Str = embed "expected/stage.txt"
-const repairs_output: Str = embed "expected/repairs.txt"
+const arch_output: Str = embed "expected/arch.txt"
 const crossed_output: Str = embed "expected/crossed.txt"
 
 test "the examples" with scenarios {
   expect run_on_file(stage) == CommandResult { stdout: stage_output }
-  expect run_tool(repairs) == CommandResult { stdout: repairs_output }
+  expect run_tool(arch) == CommandResult { stdout: arch_output }
   expect run_tool(crossed) == CommandResult { exit_code: 1, stdout: crossed_output }
 }
 

@@ -1,4 +1,4 @@
-# An arch is repaired while a third of its messages are being lost.
+# An arch is rearranged while a third of its messages are being lost.
 loss 33
 row A^ B> Cv D<
 row E< .  .  F>
