@@ -1,57 +1,150 @@
 # Light tiles
 
-Square light panels, hung in any order and any way up, work out where they are from the edges that
-they touch. Each knows only which of its four connectors meets which of a neighbor's. This command
-simulates them on a network that loses, delays and reorders messages, draws what they discover, lists
-impossible cabling, and says which plugs to move.
+A stage crew hangs square light panels in any order and any way up, and the panels work out where they
+are, so that together they show one picture. Each knows only which of its four connectors meets which of
+a neighbor's. This command simulates them on a network that loses, delays and reorders messages. It draws
+the layout that they discover, lists impossible cabling, and says which plugs to move.
 
-    stet build
-    tmp/main examples/stage.wall
+## Finding a wrong plug
+
+A wall file says how the panels hang and what's done to them. Each panel is written as its name and an
+arrow for where its top edge points. Positions are measured from one panel, the *anchor*. This file is
+examples/miswired.wall:
 
 ```text
-Settled by tick 10, with 0 of 50 messages lost.
-Survey 1 from anchor A found 6 panels, 3 wide and 2 high.
+# Nine panels hang upright, and the middle one is the anchor.
+row A^ B^ C^
+row D^ E^ F^
+row G^ H^ I^
+anchor E
 
-   0   1   2
-0  A^  B>  Cv
-1  D<  Ev  F>
-
-+----------+----------+----------+
-|a b c d e |f g h i j |k l m n o |
-|01. . //. |. //. \\. |. \\. . 01|
-|02. //. . |//. . . \\|. . \\. 02|
-|03//. . //|. . /\. . |\\. . \\03|
-|04. . //. |. //. \\. |. \\. . 04|
-+----------+----------+----------+
-|05. . \\. |. \\. //. |. //. . 05|
-|06\\. . \\|. . \/. . |//. . //06|
-|07. \\. . |\\. . . //|. . //. 07|
-|08. . \\. |. \\. //. |. //. . 08|
-|a b c d e |f g h i j |k l m n o |
-+----------+----------+----------+
-
-No contradictions or overlaps.
+# The mistake: E's left and right plugs are in each other's connectors.
+replug E.left E.right
 ```
 
-Try also an arch that's rearranged on a slow network, and one with two plugs crossed:
+Build the program, and ask it for a repair:
 
-    tmp/main examples/arch.wall --delay 8 --seed 7
-    tmp/main examples/crossed.wall --repair
+    stet build
+    tmp/main examples/miswired.wall --repair --pixels 2
 
-With no file, it reads standard input, and `--help` lists the options. The exit code describes the wall
-as the file leaves it: 0 if it's sound, 1 if it has a fault, a panel that's cut off or no anchor, and 3
-if it didn't settle. Bad input gives 2, a failure to write the output 101, and a closed pipe 141.
+```text
+Settled by tick 7, with 0 of 76 messages lost.
+Survey 1 from anchor E found 9 panels, 3 wide and 3 high.
+
+   0      1      2
+0  A^+Iv  B^     C^+Gv
+1  Fv     E^     Dv
+2  .      H^     .
+
++----+----+----+
+|!!!!|c d |!!!!|
+|!!!!|. . |!!!!|
++----+----+----+
+|02. |//\\|. 02|
+|03. |\\//|. 03|
++----+----+----+
+|    |. . |    |
+|    |c d |    |
++----+----+----+
+
+Contradiction: A.bottom-D.top puts D^ at (0,1), but the survey has Dv at (2,1).
+  Loop: A D E B
+Contradiction: C.bottom-F.top puts F^ at (2,1), but the survey has Fv at (0,1).
+  Loop: C F E B
+Contradiction: G.right-H.left puts Hv at (1,0), but the survey has H^ at (1,2).
+  Loop: G H E D
+Contradiction: H.right-I.left puts I^ at (2,2), but the survey has Iv at (0,0).
+  Loop: H I F E
+Cables to check first: A.right-B.left, A.bottom-D.top, B.right-C.left, B.bottom-E.top, C.bottom-F.top, D.right-E.right, D.bottom-G.top, E.bottom-H.top, E.left-F.left, F.bottom-I.top, G.right-H.left, H.right-I.left
+Overlap at (0,0): A I
+Overlap at (2,0): C G
+
+Repair 1 of 2:
+  replug E.top E.bottom  # E^ at (1,1)
+  #    0   1   2
+  # 0  Iv  Hv  Gv
+  # 1  Fv  E^  Dv
+  # 2  Cv  Bv  Av
+Repair 2 of 2:
+  replug E.right E.left  # E^ at (1,1)
+  #    0   1   2
+  # 0  A^  B^  C^
+  # 1  D^  E^  F^
+  # 2  G^  H^  I^
+```
+
+The report draws the layout that the panels found, and then the test pattern that they show, with `!!`
+where two of them land on one place. It lists the faults, and the command exits with 1. The advice has
+two repairs, since the cables can't tell whether E hangs the same way up as the others.
+
+The crew now compares each repair's layout with the real wall. Repair 1 has E pointing against all the
+others, which isn't how they hang. Repair 2 matches, so they exchange the plugs in E's right and left
+connectors. They add that repair's indented lines to the file, and run it again. This does the same
+without editing the file:
+
+    echo 'replug E.right E.left' | cat examples/miswired.wall - | tmp/main --repair --pixels 2
+
+```text
+Settled by tick 7, with 0 of 76 messages lost.
+Survey 1 from anchor E found 9 panels, 3 wide and 3 high.
+
+   0   1   2
+0  A^  B^  C^
+1  D^  E^  F^
+2  G^  H^  I^
+
++----+----+----+
+|a b |c d |e f |
+|01. |. . |. 01|
++----+----+----+
+|02. |//\\|. 02|
+|03. |\\//|. 03|
++----+----+----+
+|04. |. . |. 04|
+|a b |c d |e f |
++----+----+----+
+
+No contradictions or overlaps.
+
+The connected panels need no repair.
+```
+
+**Compare a repair's whole layout with the wall, every name and every arrow. Don't follow a repair that
+doesn't match, even if it's the only one.** The comment `E^ at (1,1)` is true in both repairs above, and
+only one is right. Likewise, a panel with three or four plugs out of place is repaired as if it were
+turned. A layout has only the connected panels, and still matches if the whole of it is sideways or
+upside down, arrows and all. A true `arrow` line for one of them spares you turning it.
 
 **Compare the layout with the wall, even when nothing is reported.** No panel can detect wrong cabling
 that describes some other possible wall, so that wall is drawn. In particular, a wall that's cabled as
 seen from behind, with `left` and `right` exchanged on every panel, is drawn mirrored, with no repair
 needed and exit code 0.
 
+## Running it
+
+The other examples are a correct wall, an arch that's rearranged on a slow network, and a wall with two
+plugs crossed:
+
+    tmp/main examples/stage.wall
+    tmp/main examples/arch.wall --delay 8 --seed 7
+    tmp/main examples/crossed.wall --repair
+
+With no file, the command reads standard input, and `--help` lists its options. The same file and options
+always give the same output. The exit code describes the wall as the file leaves it: 0 if it's sound, 1
+if it has a fault, a panel that's cut off or no anchor, and 3 if it didn't settle. Bad input gives 2, a
+failure to write the output 101, and a closed pipe 141.
+
+A wall is called *sound* if its report finds nothing wrong. A *contradiction* is a cable whose ends don't
+touch in the discovered layout. It's listed with its loop, and at least one cable on that loop is wrong.
+Which loops are listed can depend on the messages' timing, and the cables to check first are only a hint.
+An *overlap* is a place that several panels claim. Panels that are cut off from the anchor are listed,
+but their cables aren't checked.
+
 ## Wall files
 
-A panel is written as its name and an arrow, `^`, `>`, `v` or `<`, for where its own top edge points.
-Its connectors are `top`, `right`, `bottom` and `left`, and turn with it. The first panel is the anchor,
-and the anchor's top is the picture's top, unless an `arrow` line says otherwise. `#` starts a comment.
+A panel's arrow is `^`, `>`, `v` or `<`. Its connectors are `top`, `right`, `bottom` and `left`, and turn
+with it. The first panel is the anchor, until an `anchor` line chooses another. The anchor's top is the
+picture's top, unless an `arrow` line says otherwise. `#` starts a comment.
 
 | Line | What happens |
 |-|-|
@@ -88,32 +181,11 @@ With none in force, or while its panel is cut off, the anchor's top is the pictu
 It changes nothing else. The advice comes only from the cables that the survey found, so it ignores
 panels that are cut off, and is the same whatever the loss, delay and seed.
 
-```text
-Repair 1 of 2:
-  replug E.top E.bottom  # E^ at (1,1)
-  #    0   1   2
-  # 0  Iv  Hv  Gv
-  # 1  Fv  E^  Dv
-  # 2  Cv  Bv  Av
-Repair 2 of 2:
-  replug E.right E.left  # E^ at (1,1)
-  #    0   1   2
-  # 0  A^  B^  C^
-  # 1  D^  E^  F^
-  # 2  G^  H^  I^
-```
-
-**Compare a repair's whole layout with the wall, every name and every arrow. Don't follow a repair that
-doesn't match, even if it's the only one.** The cables can't tell which repair is right. For example, a
-panel with three or four plugs out of place is repaired as if it were turned. A layout has only the
-connected panels, and still matches if the whole of it is sideways or upside down, arrows and all. A true
-`arrow` line for one of them spares you turning it.
-
 Each repair ends with its layout, exactly as the repaired wall's report would print it, but behind `#`,
 so that all the indented lines can be pasted. Each other line's comment gives its panel in that layout,
-and a `cable` line's gives both, in the line's order. True comments aren't enough: above, both are true,
-and only one repair is right. An `arrow` line turns each repair's comments and layout as it would that
-repaired wall's report, which can be another way than the faulty report above them.
+and a `cable` line's gives both, in the line's order. An `arrow` line turns each repair's comments and
+layout as it would that repaired wall's report, which can be another way than the faulty report above
+them.
 
 A repair pulls some cables, and then replugs some panels, once each at most. Each pull and each replug
 is a *step*. It leaves no contradiction or overlap, and cuts no panel off. The best repairs have the
@@ -123,7 +195,7 @@ panels that would touch without a cable.
 The best repairs are all counted, and ordered by the width times the height of their layouts, smallest
 first. Ties go by the order that their panels were first hung, and then top, right, bottom, left. The
 first 20 are listed. **That order is a guess that favors compact walls, and the right repair can still be
-left out.** In place of the repairs may be:
+left out.** One of these lines may take the place of the repairs:
 
 | Advice | When |
 |-|-|
@@ -131,97 +203,116 @@ left out.** In place of the repairs may be:
 | `No repair of 4 steps or fewer.` | There's none that short. Longer ones aren't looked for. |
 | `Gave up looking for a repair.` | The search passed its limit. It then lists none of what it had found. |
 
-The limit is 20 million visits to panels and plugs, which takes about three seconds. A filled 32 by 18
-wall with up to four panels replugged, and 100 by 100 with one, finish well within 10 seconds: the
-hardest that was tried took under a twentieth of the limit. Long chains of panels can reach it, since
-there are so many ways to bend them.
+## Time and memory
+
+The search for a repair is limited to 20 million visits to panels and plugs, which take about one to
+three seconds. Long chains of panels can reach that limit, since there are so many ways to bend them, but
+so can other walls. The search gives up on a 28 by 4 wall with each row's two ends cabled together.
+
+On a filled 32 by 18 wall with up to four panels replugged, and on 100 by 100 with one, the search
+finishes well within 10 seconds. The hardest such wall that was tried took under a twentieth of the
+limit. With the default options the whole run is within 10 seconds too, but a slow network takes longer
+to simulate. A correct 100 by 100 wall takes about 35 seconds with `--delay 50`.
+
+The simulation's time grows with the number of panels times the longest path, so a row of 10,000 takes
+half a minute, where a square takes a second. 10,000 panels need about 20 MB in each of the shapes that
+`slow/memory.sh tmp/main` measures.
 
 ## How the panels do it
 
 src/panel.stet has all of a panel's rules. In a *survey*, coordinates spread from the anchor, each
 panel's findings flow back to it, and it sends out the wall's outline. Panels repeat their messages,
 in case any are lost. A reboot or a change at a connector voids the survey, and the anchor starts
-another, as it also does if one takes too long.
-
-A *contradiction* is a cable whose ends don't touch in the discovered layout. It's listed with its loop,
-and at least one cable on that loop is wrong. Which loops are listed can depend on the messages'
-timing, and the cables to check first are only a hint. An *overlap* is a place that several panels
-claim. Panels that are cut off from the anchor are listed, but their cables aren't checked.
+another, as it also does if one takes too long. The wall has *settled* once no survey is due or under way.
 
 ## What's proved, and what's tested
 
-Cabling is *correct* if every cable joins two connectors that really touch. A wall is called *sound* if
-its report finds nothing wrong, which can also happen when wrong cabling describes another possible wall.
+`stet prove` checks the proofs, and `stet test --scripts` runs the tests. The tests use examples, walls of
+10,000 panels, and random walls with changes in mid-survey, which they compare with a plain model
+(src/crew.tests). Each feature's tests of the whole command are in a file in test/, and a module's own
+tests are beside it in src/.
 
-Proved of every wall that has settled, whatever was lost, delayed or changed on the way. These are about
-the panels that cables connect to the anchor.
-- If the cabling is correct, each knows where it really hangs and how it's turned, as seen from the
-  anchor (src/settled.stet), and no two of their pixels share a position (src/picture.stet).
-- If the cabling is correct, a true `arrow` line for any of them turns the layout to just how they hang,
-  whichever is the anchor. However it's turned, no two of their pixels share a position
-  (src/picture.stet). Printing the turned report is only tested.
-- The anchor has gathered each of them once, and no other panel. They all show the same outline, which
-  holds them all and is no larger than it need be (src/gathering.stet and src/messages.stet).
-- A wall is called sound only if every cable's ends touch in the discovered layout, no two panels share a
-  place and none is cut off. A correctly cabled wall has no contradiction or overlap found, and is
-  called sound if it's all connected to its anchor (src/soundness.stet and src/report.stet).
-- As time passes, the wall stays settled and no panel's picture changes (src/network.stet).
+Below, cabling is *correct* if every cable joins two connectors that really touch. What's proved of a
+settled wall holds whatever was lost, delayed or changed on the way, and is about the panels that cables
+connect to the anchor.
 
-Proved at all times:
-- A panel never combines coordinates and an outline from different surveys, whatever messages reach it.
-  It gets coordinates at most once in a survey, even if it reboots or is moved.
-- Unless it loses power, a panel keeps its picture until a later survey gives it another.
-- Each pixel of a panel inside its outline maps into the picture, within that panel's own square. Pixels
-  that are neighbors on a panel, or meet at a seam, are neighbors in the picture.
-- An action that isn't refused does what was asked to the panels or connectors that it names. A panel
-  that's removed, turned, swapped or rebooted loses its picture, and no other panel moves or goes dark.
-  A `replug` exchanges its two plugs, and moves no other.
-- An `arrow` line changes nothing on the wall or the network but the arrow in force. That lasts until the
-  next one, or until its panel is removed or turned, and there's then none.
-- No action but `cable` and `replug` can miscable a wall, and time alone changes no cable. No message
-  outlives its cable. The anchor, if there is one, hangs on the wall.
-- After carrying out a file, the command exits with 0 exactly when its last report found the wall sound,
-  provided that its output could be written.
-- A wall gets advice only if it has settled, and advice was asked for.
+### Each panel finds its place
+It's proved that on a settled wall with correct cabling, each panel knows where it really hangs and how
+it's turned, as seen from the anchor (src/settled.stet). With any cabling, the anchor has gathered each
+panel once, and no other. They all show the same outline, which holds them all and is no larger than it
+need be (src/gathering.stet and src/messages.stet).
 
-Checked on every call, by a check that's proved (src/repair.stet and src/tracing.stet):
-- Before a repair is listed, its steps are tried on a copy of the surveyed cables, which is then laid out
-  from the anchor. Every panel has a place of its own there, and every cable's ends touch. The ends of
-  each new cable are proved to touch too. Making the copy, trying steps on it and the search itself are
-  only tested, as is the rule that a repair cuts no panel off.
-- That doesn't show that a repair matches the real wall, which only the crew can see. But if that layout,
-  turned some way, is how the panels hang, it's proved that every cable of the copy, and every new one,
-  joins two connectors that really touch. Printing the layout is only tested.
+### Every pixel has its own position
+It's proved that on a settled wall with correct cabling, no two pixels share a position, however the
+picture is turned (src/picture.stet). Each pixel of a panel inside its outline maps into the picture,
+within that panel's own square. Pixels that are neighbors on a panel, or meet at a seam, are neighbors in
+the picture (src/pixels.stet). The drawing is only tested.
 
-Where the proofs stop:
-- They don't say that a wall ever settles.
-- They take the way that a connector points (`Pose.heading_of`) and what counts as settled
-  (`Network.is_settled`) as given. Both are tested.
-- They begin with each action that a wall is given, and end with the verdict and each pixel's position.
-  They say nothing of the file or of the printed text.
-- They cover the runs that don't panic. Overflow and indexes are checked at run time wherever the compiler
-  hasn't ruled them out. So is the rule that a panel is only put up once, and in an empty place.
+### Surveys are never mixed
+It's proved that a panel never combines coordinates and an outline from different surveys, whatever
+messages reach it. It gets coordinates at most once in a survey, even if it reboots or is moved. Unless
+it loses power, it keeps its picture until a later survey gives it another (src/panel.stet).
 
-Only tested, on examples, on random walls with changes in mid-survey, and on 10,000 panels. The random
-walls are compared with a model that keeps its own poses, cables and anchor (src/crew.tests).
-- The wall settles once messages get through.
-- Every line of a file is carried out, in order.
-- An action is refused exactly when it can't be done. It changes no cable that it shouldn't, and leaves
-  the right panel as the anchor. A panel that's hung, swapped or turned is cabled to all its neighbors.
-- The report lists each contradiction, overlap and panel that's cut off, once.
-- The network loses and delays messages as was asked, and the same input gives the same output.
-- The best repairs are just those that trying every choice of steps finds, in order, on walls of up to 12
-  panels. Undoing a single replug that made a fault is among them, and on a 16 by 9 wall that's chained
-  back and forth, it's always among the 20 that are listed (test/repair.sh).
-- A listed repair's lines are accepted, leave no fault or missing cable, cut nothing off and have true
-  comments. The wall is then drawn with exactly that repair's layout. The connected panels are correctly
-  cabled exactly when that layout, turned some way, is how they hang.
-- The advice depends only on the cables, and changes nothing else that's printed.
-- Every printed place and arrow turns to suit the `arrow` line, and the pattern stays upright. Adding such
-  lines to a file changes no tick, message, survey, fault, plug to move or exit code.
-- The search finishes at the sizes above, and gives up at its limit (test/repair.sh).
-- The loops, the hints, the drawing, the reading of wall files, and the choice among exit codes 1, 2 and 3.
+### The wall settles, and stays settled
+It's only tested that a wall settles once messages get through, and that the network loses and delays
+them as was asked. It's proved that a settled wall stays settled as time passes, with no change to any
+panel's picture, and that no message outlives its cable (src/network.stet).
 
-`slow/memory.sh tmp/main` measures memory, which is about 20 MB for 10,000 panels in any of its shapes.
-Time grows with the panels times the longest path, so a row of 10,000 takes half a minute, where a square
-takes a second.
+### Faults are reported, and a correct wall is never accused
+It's proved that a settled wall is called sound only if every cable's ends touch in the discovered
+layout, no two panels share a place and none is cut off. A wall with correct cabling has no contradiction
+or overlap found, and is called sound if it's all connected to its anchor (src/soundness.stet and
+src/report.stet). After carrying out a file, the command exits with 0 exactly when its last report found
+the wall sound, provided that its output could be written.
+
+It's only tested that the report lists each contradiction, overlap and panel that's cut off, once. So are
+the loops, the hints, and the choice among exit codes 1, 2 and 3.
+
+### A repair mends the wall
+On every call, a proved check looks at each repair before it's listed (src/repair.stet and
+src/tracing.stet). Its steps are tried on a copy of the surveyed cables, which is then laid out from the
+anchor. Every panel has a place of its own there, and every cable's ends touch. The ends of each new
+cable are proved to touch too. If that layout, turned some way, is how the panels hang, it's proved that
+the copy and the new cables are correct. Only the crew can see whether it is.
+
+Making the copy, trying steps on it and printing the repair are only tested. The tests add a repair's
+lines to the wall, and check that they're accepted, leave no fault or missing cable, cut nothing off and
+have true comments. The wall is then drawn with exactly that repair's layout, and the connected panels
+are correctly cabled exactly when that layout, turned some way, is how they hang.
+
+### The best repairs are listed
+The search is only tested. On walls of up to 12 panels, it finds just the repairs that trying every
+choice of steps does, in order. Undoing a single replug that made a fault is among them, and on a 16 by 9
+wall that's chained back and forth, it's always among the 20 that are listed. The search finishes at the
+sizes above, and gives up at its limit (test/repair.sh).
+
+It's proved that a wall gets advice only if it has settled, and advice was asked for. It's only tested
+that the advice depends on the cables alone, and changes nothing else that's printed.
+
+### An `arrow` line only turns the picture
+It's proved that on a settled wall with correct cabling, a true `arrow` line for any panel chooses the
+turn that shows them all just as they hang, whichever is the anchor (src/picture.stet). The line changes
+nothing on the wall or the network but the arrow in force. That lasts until the next one, or until its
+panel is removed or turned, and there's then none (src/wall.stet).
+
+It's only tested that every printed place and arrow makes that turn while the pattern stays upright, and
+that adding such lines to a file changes no tick, message, survey, fault, plug to move or exit code.
+
+### Each line of a file does what it says
+It's proved that an action that isn't refused does what was asked to the panels or connectors that it
+names (src/wall.stet). A panel that's removed, turned, swapped or rebooted loses its picture, and no other
+panel moves or goes dark. A `replug` exchanges its two plugs, and moves no other. No action but `cable`
+and `replug` can miscable a wall, and time alone changes no cable. The anchor, if there is one, hangs on
+the wall.
+
+It's only tested that a file is read correctly, that every line is carried out in order, and that the
+same input gives the same output. The tests also check that an action is refused exactly when it can't be
+done, changes no cable that it shouldn't, and leaves the right panel as the anchor, and that a panel
+that's hung, swapped or turned is cabled to all its neighbors.
+
+### Where the proofs stop
+The proofs begin with each action that a wall is given, and end with the verdict and each pixel's
+position, so they say nothing of the file or of the printed text. They take as given the way that a
+connector points (`Pose.heading_of`) and what counts as settled (`Network.is_settled`), which are both
+tested. They cover the runs that don't panic. Overflow and indexes are checked at run time wherever the
+compiler hasn't ruled them out, and so is the rule that a panel is only put up once, and in an empty place.
