@@ -34,7 +34,6 @@ pub proof fn a_true_arrow_draws_each_panel_as_it_hangs(
     shown_pose(wall.network, entry.panel) == entry.pose
   } by {
     every_entry_is_current(wall.network, anchor, anchor, entry)
-    every_panel_is_gathered(wall.network, anchor, entry.panel)
   }
 
   every_panel_knows_its_place(wall.network, wall.poses, anchor, arrow.panel)
@@ -82,6 +81,7 @@ proof fn views_share_no_position(
   require first.fix.pose.cell != second.fix.pose.cell or (first == second and a != b)
   claim first.position(a, resolution) != second.position(b, resolution)
 
+  // A view maps its pixels by its own pose and outline.
   pixels.no_two_pixels_share_a_position(
     a, first.fix.pose, b, second.fix.pose, first.outline.bounds, resolution,
   )
